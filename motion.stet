@@ -1,0 +1,54 @@
+// Speeds and distances, as exact numbers.
+//
+// Distances are counted in ticks. A tick is chosen for each field rate so that every speed covers a
+// whole number of them in one field, which leaves nothing to round and so nothing to drift.
+
+// A number of pixels, to a thousandth.
+type Thousandths = Decimal(3)
+pub type Pace = Thousandths where 0 <= it <= 1_000_000
+
+// How many pixels text moves in a second, or from one field to the next.
+pub type Speed = per_second(Pace) | per_field(Pace)
+
+pub type RateTerm = Int where 1 <= it < 1 << 32
+
+// A screen shows `fields` fields in `seconds` seconds, such as 60,000 in 1,001.
+pub data FieldRate { fields: RateTerm, seconds: RateTerm = 1 }
+
+pub type Ticks = i128
+
+pub fn FieldRate.ticks_per_pixel(self) -> Ticks { i128(@fields) * 1000 }
+
+// Returns how far text moves from one field to the next.
+pub fn FieldRate.ticks_per_field(self, speed: Speed) -> Ticks {
+  // In pixels, the result is the speed times the length of a field, with no remainder.
+  claim match speed {
+    :per_second(pace) => result * @fields * 1000 == pace.units * @seconds * @ticks_per_pixel()
+    :per_field(pace) => result * 1000 == pace.units * @ticks_per_pixel()
+  }
+
+  match speed {
+    :per_second(pace) => i128(pace.units) * @seconds
+    :per_field(pace) => i128(pace.units) * @fields
+  }
+}
+
+// An exact distance of `pixels` and `numerator / denominator` more, in its lowest terms.
+pub data Distance { pixels: Int, numerator: Int, denominator: Int }
+
+pub fn FieldRate.distance(self, ticks: Ticks) -> Distance {
+  require ticks >= 0
+
+  unit = Int(@ticks_per_pixel())
+  rest = Int(ticks % unit)
+  common = rest.gcd(unit)
+  Distance { pixels: Int(ticks / unit), numerator: rest / common, denominator: unit / common }
+}
+
+// Returns a distance in 256ths of a pixel, rounded down. That's only for drawing: it's worked out
+// afresh for each field, and never added up.
+pub fn FieldRate.subpixels(self, ticks: Ticks) -> Int {
+  require ticks >= 0
+
+  Int(ticks * 256 / @ticks_per_pixel())
+}
