@@ -1,0 +1,71 @@
+// The order and the positions of one lane's messages, with no pixels.
+//
+// Messages wait in line outside the lane, and cross it one behind another, as on a conveyor belt. A
+// message's position is how far its front has travelled past the edge where it enters.
+
+import ./motion { Ticks }
+
+pub data Message<T: Owned + Copy> {
+  id: Int,
+  length: Ticks,
+  // The blank stretch at its front. Nobody can see the message until it has travelled further.
+  lead: Ticks,
+  repeats: Bool,
+  content: T,
+} where 0 <= lead <= length
+
+// One crossing of the lane. A message that repeats can be on several at once.
+pub data Trip<T: Owned + Copy> { message: Message<T>, travelled: Ticks }
+
+pub type Belt<T: Owned + Copy> {
+  length: Ticks,
+  gap: Ticks,
+  // The visible messages, oldest first.
+  pub readonly trips: List<Trip<T>>,
+  waiting: Deque<Message<T>>,
+  // The position of the first message that's waiting, or of the next one to be added. It's negative
+  // until the one before has left enough room.
+  next_position: Ticks,
+} where length > 0 and gap > 0
+
+pub fn Belt.new(length: Ticks, gap: Ticks) -> Belt<T> {
+  require length > 0, gap > 0
+
+  Belt { length, gap, trips: [], waiting: Deque(), next_position: 0 }
+}
+
+pub fn Belt.add(edit self, take message: Message<T>) { @waiting.push_back(message) }
+
+pub fn Belt.is_waiting(self, id: Int) -> Bool { @waiting.any(message => message.id == id) }
+
+// Returns the position of a visible message, on its oldest trip.
+pub fn Belt.position(self, id: Int) -> Ticks? {
+  @trips.first_where(trip => trip.message.id == id)?.travelled
+}
+
+// Moves everything along. The cost depends on how many trips start, and not on the distance.
+pub fn Belt.advance(edit self, distance: Ticks) {
+  require distance >= 0
+
+  length = @length
+  for edit trip in @trips { trip.travelled += distance }
+  @trips.retain(trip => not trip.has_crossed(length))
+
+  @next_position += distance
+  while @waiting.first() is some(next) and @next_position > next.lead { @start_trip() }
+
+  // An idle belt doesn't save up distance, or its next message would appear in mid-screen.
+  if @waiting.is_empty() { @next_position = min(@next_position, 0) }
+}
+
+fn Belt.start_trip(edit self) {
+  message = @waiting.pop_front() else panic("a message is waiting")
+  trip = Trip { message, travelled: @next_position }
+  @next_position -= message.length + @gap
+  if message.repeats { @waiting.push_back(message) }
+  if not trip.has_crossed(@length) { @trips.push(trip) }
+}
+
+fn Trip.has_crossed(self, lane_length: Ticks) -> Bool {
+  @travelled >= lane_length + @message.length
+}

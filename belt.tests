@@ -1,0 +1,66 @@
+fn message(id: Int, length: Int, lead: Int = 0, repeats: Bool = false) -> Message<Bool> {
+  Message { id, length, lead, repeats, content: true }
+}
+
+// A lane of 100 ticks, with 5 between messages.
+fn belt_of(messages: [Message<Bool>]) -> Belt<Bool> {
+  var belt = Belt<Bool>.new(100, 5)
+  for each in messages { belt.add(each) }
+  belt
+}
+
+fn Belt.positions(self) -> List<(Int, Int)> {
+  @trips.map(trip => (trip.message.id, Int(trip.travelled)))
+}
+
+test "messages cross in order, a gap apart, and leave when their tails do" {
+  var belt = belt_of([message(1, 20), message(2, 30)])
+  belt.advance(25)
+  expect belt.positions() == [(1, 25)] and belt.is_waiting(2)
+  belt.advance(94)
+  expect belt.positions() == [(1, 119), (2, 94)]
+  belt.advance(1)
+  expect belt.positions() == [(2, 95)] and belt.position(1) is none
+}
+
+test "a message added to an idle belt starts from the edge" {
+  var belt = belt_of([])
+  belt.advance(1000)
+  belt.add(message(1, 20))
+  belt.advance(3)
+  expect belt.position(1) == 3
+}
+
+test "a message added just behind another keeps its distance" {
+  var belt = belt_of([message(1, 20)])
+  belt.advance(22)
+  belt.add(message(2, 20))
+  belt.advance(4)
+  expect belt.positions() == [(1, 26), (2, 1)]
+}
+
+test "a message is waiting until its blank front has passed the edge" {
+  var belt = belt_of([message(1, 20, lead: 8)])
+  belt.advance(8)
+  expect belt.is_waiting(1) and belt.position(1) is none
+  belt.advance(1)
+  expect not belt.is_waiting(1) and belt.position(1) == 9
+}
+
+test "a message that repeats goes to the back of the line as it enters" {
+  var belt = belt_of([message(1, 20, repeats: true), message(2, 10)])
+  belt.advance(70)
+  expect belt.positions() == [(1, 70), (2, 45), (1, 30), (1, 5)]
+}
+
+test "one long advance equals many short ones" (shapes: List<(u8, u8, Bool)>, distances: List<u8>) {
+  messages = List.filled_by(shapes.size, id => {
+    (lead, rest, repeats) = shapes[id]
+    message(id, Int(lead) + rest, lead, repeats)
+  })
+
+  var stepped = belt_of(messages), jumped = belt_of(messages)
+  for distance in distances { stepped.advance(distance) }
+  jumped.advance(distances.sum(distance => Int(distance)))
+  expect stepped == jumped
+}
