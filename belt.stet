@@ -69,3 +69,10 @@ fn Belt.start_trip(edit self) {
 fn Trip.has_crossed(self, lane_length: Ticks) -> Bool {
   @travelled >= lane_length + @message.length
 }
+
+// Takes a message out of the line, and those behind it move up. Trips that have started carry on.
+pub fn Belt.withdraw(edit self, id: Int) {
+  // Its blank front may have passed the edge already, and the next message mustn't inherit that.
+  if @waiting.first() is some(next) and next.id == id { @next_position = min(@next_position, 0) }
+  @waiting.retain(message => message.id != id)
+}

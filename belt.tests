@@ -64,3 +64,37 @@ test "one long advance equals many short ones" (shapes: List<(u8, u8, Bool)>, di
   jumped.advance(distances.sum(distance => Int(distance)))
   expect stepped == jumped
 }
+
+test "a withdrawn message that's waiting leaves no hole" {
+  var belt = belt_of([message(1, 20), message(2, 30), message(3, 10)])
+  belt.advance(10)
+  belt.withdraw(2)
+  belt.advance(50)
+  expect belt.positions() == [(1, 60), (3, 35)] and not belt.is_waiting(2)
+}
+
+test "a withdrawn message that's visible finishes its trips, and starts no more" {
+  var belt = belt_of([message(1, 20, repeats: true)])
+  belt.advance(30)
+  belt.withdraw(1)
+  belt.advance(89)
+  expect belt.positions() == [(1, 119), (1, 94)]
+  belt.advance(26)
+  expect belt.positions() == []
+}
+
+test "a message doesn't jump in when a blank front is withdrawn ahead of it" {
+  var belt = belt_of([message(1, 20, lead: 15), message(2, 20)])
+  belt.advance(12)
+  belt.withdraw(1)
+  belt.advance(1)
+  expect belt.positions() == [(2, 1)]
+}
+
+test "withdrawing a message further back doesn't disturb the first" {
+  var belt = belt_of([message(1, 20, lead: 15), message(2, 20)])
+  belt.advance(12)
+  belt.withdraw(2)
+  belt.advance(4)
+  expect belt.positions() == [(1, 16)]
+}
