@@ -1,0 +1,125 @@
+// Sets text in a caller's glyphs.
+
+import ./strip { Align, Strip }
+
+// The picture of one character. The pen is at the top of the line.
+pub data Glyph {
+  width: u16,
+  height: u16,
+  // How much of each pixel is ink, from 0 to 255, row by row from the top.
+  coverage: List<u8>,
+  // How far the pen moves on afterward.
+  advance: u16,
+  // Where the picture's top left corner is, from the pen.
+  left: i16 = 0,
+  top: u16 = 0,
+}
+
+pub data FontLimits {
+  // A strip takes a byte for each pixel, so a long text could otherwise use up all the memory.
+  strip_bytes: Size = 256 << 20,
+}
+
+pub type FontError = wrong_coverage_size(Char) | taller_than_line(Char)
+
+FontError is Shown {
+  fn text(self) -> Text {
+    match self {
+      :wrong_coverage_size(char) => "the glyph for {code_point(char)} isn't width by height bytes"
+      :taller_than_line(char) => "the glyph for {code_point(char)} reaches below the line"
+    }
+  }
+}
+
+pub type TextError = no_glyph(Char) | too_large
+
+TextError is Shown {
+  fn text(self) -> Text {
+    match self {
+      :no_glyph(char) => "the font has no glyph for {code_point(char)}"
+      :too_large => "the text's strip would be larger than the font's strip_bytes limit"
+    }
+  }
+}
+
+fn code_point(char: Char) -> Text { "U+{Int(char).hex(4).upper_ascii()}" }
+
+pub type Font { pub readonly line_height: u16, glyphs: Map<Char, Glyph>, limits: FontLimits }
+
+pub fn Font.new(
+  line_height: u16,
+  take glyphs: Map<Char, Glyph>,
+  limits: FontLimits = FontLimits {},
+) -> Font fails FontError {
+  for char, glyph in glyphs {
+    if glyph.coverage.size != Int(glyph.width) * glyph.height { fail :wrong_coverage_size(char) }
+
+    // It would be cut off, or run into the next line.
+    if Int(glyph.top) + glyph.height > line_height { fail :taller_than_line(char) }
+  }
+
+  Font { line_height, glyphs, limits }
+}
+
+pub fn Font.has_glyph(self, char: Char) -> Bool { @glyphs.has(char) }
+
+// Returns the strip for a text of one or more lines.
+pub fn Font.prepare(self, text: Str, align: Align = :center) -> Strip fails TextError {
+  var lines = text.lines().map(line => @measure(line))
+  if lines.is_empty() { lines.push(@measure("")) }
+
+  var width = 0
+  for line in lines { width = max(width, line.width) }
+
+  // Softening spreads into a row above the text and a row below it.
+  height = lines.size * @line_height + 2
+  if i128(width) * height > @limits.strip_bytes { fail :too_large }
+
+  var coverage = List.filled(width * height, u8(0))
+  for index, line in lines {
+    var pen = align.offset(width - line.width) + line.overhang
+    for char in line.text.chars {
+      glyph = @glyph(char)
+      glyph.stamp(edit coverage, width, pen, 1 + index * @line_height)
+      pen += glyph.advance
+    }
+  }
+
+  Strip.soften(width, height, align, coverage)
+}
+
+// The width covers all of a line's ink, including the overhang that's left of where the pen starts.
+type Line { text: Str, width: Size, overhang: Size }
+
+fn Font.measure(self, text: Str) -> Line fails TextError {
+  from text
+
+  var pen = 0, left = 0, right = 0
+  for char in text.chars {
+    glyph = @glyph(char)
+    left = min(left, pen + glyph.left)
+    right = max(right, pen + glyph.left + glyph.width)
+    pen += glyph.advance
+  }
+
+  Line { text, width: max(right, pen) - left, overhang: -left }
+}
+
+fn Font.glyph(self, char: Char) -> read Glyph fails TextError {
+  @glyphs.get(char) else fail :no_glyph(char)
+}
+
+// Ink adds up, so that letters that join show no seam in a pixel that they share.
+fn Glyph.stamp(self, edit picture: [u8], picture_width: Size, pen_x: Size, pen_y: Size) {
+  width = Int(@width)
+  for y in 0..Int(@height) {
+    start = (pen_y + @top + y) * picture_width + pen_x + @left
+    add_ink(@coverage[y * width..(y + 1) * width], edit picture[start..start + width])
+  }
+}
+
+fn add_ink(ink: [u8], edit row: [u8]) {
+  require ink.size == row.size
+
+  for x in 0..row.size { row[x] = row[x].saturating_add(ink[x]) }
+}

@@ -1,0 +1,59 @@
+// "a" is a dot, "b" is a bar on the second row, and "j" hangs out on both sides of its advance.
+fn small_font(limits: FontLimits = FontLimits {}) -> Font {
+  glyphs = Map.of_pairs([
+    ('a', Glyph { width: 1, height: 1, coverage: [200], advance: 2 }),
+    ('b', Glyph { width: 2, height: 1, coverage: [40, 80], advance: 2, top: 1 }),
+    ('j', Glyph { width: 3, height: 1, coverage: [100, 100, 100], advance: 1, left: -1 }),
+    (' ', Glyph { width: 0, height: 0, coverage: [], advance: 3 }),
+  ])
+
+  Font.new(2, glyphs, limits)
+}
+
+fn rows_of(text: Str, align: Align = :center) -> List<List<u8>> {
+  var font = small_font()
+  strip = font.prepare(text, align)
+  List.filled_by(strip.height, y => copy strip.row(y))
+}
+
+test "glyphs follow the pen, each at its own height" {
+  expect rows_of("ab") == [[50, 0, 0, 0], [100, 0, 10, 20], [50, 0, 20, 40], [0, 0, 10, 20]]
+  expect rows_of(" a")[1] == [0, 0, 0, 100, 0]
+}
+
+test "ink that overhangs is kept, and overlapping ink adds up to no more than solid" {
+  expect rows_of("jj")[1] == [50, 100, 100, 50]
+  expect rows_of("jjj")[1] == [50, 100, 128, 100, 50]
+}
+
+test "lines are aligned with the widest" {
+  expect rows_of("a\naaa", :left)[1] == [100, 0, 0, 0, 0, 0]
+  expect rows_of("a\naaa", :center)[1] == [0, 0, 100, 0, 0, 0]
+  expect rows_of("a\naaa", :right)[1] == [0, 0, 0, 0, 100, 0]
+  expect rows_of("a\naaa")[3] == [100, 0, 100, 0, 100, 0]
+}
+
+test "blank lines take room, and a final line ending doesn't" {
+  expect rows_of("").size == 4 and rows_of("a\n\na").size == 8
+  expect rows_of("a\r\nb\n") == rows_of("a\nb")
+}
+
+test "a character with no glyph is refused" {
+  expect rows_of("aé") fails :no_glyph('é')
+  expect "{TextError.no_glyph('é')}" == "the font has no glyph for U+00E9"
+  expect small_font().has_glyph('a') and not small_font().has_glyph('é')
+}
+
+test "a strip can be as large as the limit, and no larger" {
+  var font = small_font(FontLimits { strip_bytes: 16 })
+  expect font.prepare("aa") succeeds
+  expect font.prepare("a ") fails :too_large
+}
+
+test "glyphs that don't fit their own size, or the line, are refused" {
+  dot = Glyph { width: 1, height: 1, coverage: [255], advance: 1 }
+  expect Font.new(2, Map.of_pairs([('x', Glyph { ..dot, width: 2 })])) fails :wrong_coverage_size(
+    'x'
+  )
+  expect Font.new(2, Map.of_pairs([('x', Glyph { ..dot, top: 2 })])) fails :taller_than_line('x')
+}
