@@ -1,5 +1,6 @@
-// Sets text in a caller's glyphs.
+// Sets text in a caller's glyphs, and keeps the strips for reuse.
 
+import lru { Lru }
 import ./strip { Align, Strip }
 
 // The picture of one character. The pen is at the top of the line.
@@ -18,6 +19,8 @@ pub data Glyph {
 pub data FontLimits {
   // A strip takes a byte for each pixel, so a long text could otherwise use up all the memory.
   strip_bytes: Size = 256 << 20,
+  // Once the strips that are kept for reuse weigh this much, the least recently used are dropped.
+  cache_bytes: Size = 64 << 20,
 }
 
 pub type FontError = wrong_coverage_size(Char) | taller_than_line(Char)
@@ -44,7 +47,18 @@ TextError is Shown {
 
 fn code_point(char: Char) -> Text { "U+{Int(char).hex(4).upper_ascii()}" }
 
-pub type Font { pub readonly line_height: u16, glyphs: Map<Char, Glyph>, limits: FontLimits }
+// The glyphs never change, so a strip that's kept can't go stale.
+pub type Font {
+  pub readonly line_height: u16,
+  glyphs: Map<Char, Glyph>,
+  limits: FontLimits,
+  cache: Lru<(Text, Align), Frozen<Strip>>,
+  // How many calls of `prepare` had to draw their strip, and couldn't reuse one.
+  pub readonly strips_drawn: Int = 0,
+}
+
+// Roughly what a cached strip takes besides its pixels and its text.
+const entry_overhead = 256
 
 pub fn Font.new(
   line_height: u16,
@@ -58,13 +72,27 @@ pub fn Font.new(
     if Int(glyph.top) + glyph.height > line_height { fail :taller_than_line(char) }
   }
 
-  Font { line_height, glyphs, limits }
+  cache = Lru<(Text, Align), Frozen<Strip>>.new(Int.max_value(), limits.cache_bytes)
+  Font { line_height, glyphs, limits, cache }
 }
 
 pub fn Font.has_glyph(self, char: Char) -> Bool { @glyphs.has(char) }
 
-// Returns the strip for a text of one or more lines.
-pub fn Font.prepare(self, text: Str, align: Align = :center) -> Strip fails TextError {
+// Returns the strip for a text of one or more lines. It's shared with any earlier call for the same
+// text, and stays valid for as long as it's held.
+pub fn Font.prepare(edit self, text: Str, align: Align = :center) -> Frozen<Strip> fails TextError {
+  key: (Text, Align) = (text, align)
+  if @cache.get(key) is some(kept) { return kept }
+
+  strip = Frozen.of(@draw(text, align))
+  @strips_drawn += 1
+
+  // The cache holds each key twice. It turns down a strip that weighs more than its whole limit.
+  _ = @cache.put(key, strip, strip.width * strip.height + 2 * text.size + entry_overhead)
+  strip
+}
+
+fn Font.draw(self, text: Str, align: Align) -> Strip fails TextError {
   var lines = text.lines().map(line => @measure(line))
   if lines.is_empty() { lines.push(@measure("")) }
 

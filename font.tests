@@ -57,3 +57,28 @@ test "glyphs that don't fit their own size, or the line, are refused" {
   )
   expect Font.new(2, Map.of_pairs([('x', Glyph { ..dot, top: 2 })])) fails :taller_than_line('x')
 }
+
+test "a text is drawn once for each alignment" {
+  var font = small_font()
+  for align in [Align.left, :left, :right, :left, :right] { _ = font.prepare("a\naa", align) }
+  expect font.strips_drawn == 2
+}
+
+test "a full cache drops the strip that was used longest ago" {
+  var font = small_font(FontLimits { cache_bytes: 600 })
+  for text in ["a", "b", "a", "j", "a"] { _ = font.prepare(text) }
+  expect font.strips_drawn == 3
+  _ = font.prepare("b")
+  expect font.strips_drawn == 4
+}
+
+type Pick = Int where 0 <= it < 4
+
+test "a reused strip is the same as a fresh one" (calls: List<(Pick, Align)>) {
+  texts = ["a", "a\nbb", "a\nbj", ""]
+  var font = small_font(FontLimits { cache_bytes: each(0, 600, 1 << 20) })
+  for (pick, align) in calls {
+    var fresh = small_font()
+    expect font.prepare(texts[pick], align) == fresh.prepare(texts[pick], align)
+  }
+}
