@@ -1,0 +1,55 @@
+// Colors, and the inner loops that blend them.
+
+// 0xAARRGGBB. Alpha is the mixer's key, and the other three are already multiplied by it.
+pub type Pixel = u32
+
+// An ordinary color, which isn't multiplied by its alpha.
+pub data Color { red: u8, green: u8, blue: u8, alpha: u8 = 255 }
+
+pub const white = Color { red: 255, green: 255, blue: 255 }
+
+pub fn Color.pixel(self) -> Pixel {
+  scaled(0xff00_0000 | (u32(@red) << 16) | (u32(@green) << 8) | u32(@blue), @alpha)
+}
+
+// A fraction of a pixel, in 256ths.
+pub type Phase = Int where 0 <= it < 256
+
+// Paints in a color whose coverage is `phase` of the way from `near` to `far`.
+pub simd fn paint(near: [u8], far: [u8], phase: Phase, color: Pixel, edit out: [Pixel]) {
+  require near.size == out.size, far.size == out.size
+
+  for x in 0..out.size {
+    out[x] = over(scaled(color, between(near[x], far[x], phase)), out[x])
+  }
+}
+
+// Lays a row of graphics over a row of video.
+pub simd fn mix(graphics: [Pixel], edit video: [Pixel]) {
+  require graphics.size == video.size
+
+  for x in 0..video.size { video[x] = over(graphics[x], video[x]) }
+}
+
+inline fn between(near: u8, far: u8, phase: Phase) -> u8 {
+  u8((u32(near) * u32(256 - phase) + u32(far) * u32(phase) + 128) >> 8)
+}
+
+// No channel of `top` is above its alpha, so none of the sums carries into its neighbor.
+inline fn over(top: Pixel, bottom: Pixel) -> Pixel { top +% scaled(bottom, 255 - u8(top >> 24)) }
+
+const two_channels: u32 = 0x00ff_00ff
+
+// Multiplies each channel by `amount / 255`, and rounds to the nearest.
+inline fn scaled(pixel: Pixel, amount: u8) -> Pixel {
+  scaled_pair(pixel & two_channels, amount)
+    | (scaled_pair((pixel >> 8) & two_channels, amount) << 8)
+}
+
+// Each of the two channels has 16 bits to itself, which is room for its product.
+inline fn scaled_pair(pair: u32, amount: u8) -> u32 {
+  require pair <= two_channels
+
+  product = pair * u32(amount) + 0x0080_0080
+  ((product + ((product >> 8) & two_channels)) >> 8) & two_channels
+}
