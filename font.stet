@@ -1,7 +1,7 @@
 // Sets text in a caller's glyphs, and keeps the strips for reuse.
 
 import lru { Lru }
-import ./strip { Align, Strip }
+import ./strip { Align, Sketch, Strip, strip_bytes }
 
 // The picture of one character. The pen is at the top of the line.
 pub data Glyph {
@@ -88,7 +88,7 @@ pub fn Font.prepare(edit self, text: Str, align: Align = :center) -> Frozen<Stri
   @strips_drawn += 1
 
   // The cache holds each key twice. It turns down a strip that weighs more than its whole limit.
-  _ = @cache.put(key, strip, strip.width * strip.height + 2 * text.size + entry_overhead)
+  _ = @cache.put(key, strip, strip.bytes() + 2 * text.size + entry_overhead)
   strip
 }
 
@@ -99,21 +99,20 @@ fn Font.draw(self, text: Str, align: Align) -> Strip fails TextError {
   var width = 0
   for line in lines { width = max(width, line.width) }
 
-  // Softening spreads into a row above the text and a row below it.
-  height = lines.size * @line_height + 2
-  if i128(width) * height > @limits.strip_bytes { fail :too_large }
+  height = lines.size * @line_height
+  if strip_bytes(width, height) > @limits.strip_bytes { fail :too_large }
 
-  var coverage = List.filled(width * height, u8(0))
+  var sketch = Sketch.new(width, height)
   for index, line in lines {
     var pen = align.offset(width - line.width) + line.overhang
     for char in line.text.chars {
       glyph = @glyph(char)
-      glyph.stamp(edit coverage, width, pen, 1 + index * @line_height)
+      glyph.stamp(edit sketch, pen, index * @line_height)
       pen += glyph.advance
     }
   }
 
-  Strip.soften(width, height, align, coverage)
+  sketch.soften(align)
 }
 
 // The width covers all of a line's ink, including the overhang that's left of where the pen starts.
@@ -137,17 +136,9 @@ fn Font.glyph(self, char: Char) -> read Glyph fails TextError {
   @glyphs.get(char) else fail :no_glyph(char)
 }
 
-// Ink adds up, so that letters that join show no seam in a pixel that they share.
-fn Glyph.stamp(self, edit picture: [u8], picture_width: Size, pen_x: Size, pen_y: Size) {
+fn Glyph.stamp(self, edit sketch: Sketch, pen_x: Size, pen_y: Size) {
   width = Int(@width)
   for y in 0..Int(@height) {
-    start = (pen_y + @top + y) * picture_width + pen_x + @left
-    add_ink(@coverage[y * width..(y + 1) * width], edit picture[start..start + width])
+    sketch.add_ink(pen_x + @left, pen_y + @top + y, @coverage[y * width..(y + 1) * width])
   }
-}
-
-fn add_ink(ink: [u8], edit row: [u8]) {
-  require ink.size == row.size
-
-  for x in 0..row.size { row[x] = row[x].saturating_add(ink[x]) }
 }

@@ -1,3 +1,5 @@
+import ./span { Span }
+
 // "a" is a dot, "b" is a bar on the second row, and "j" hangs out on both sides of its advance.
 fn small_font(limits: FontLimits = FontLimits {}) -> Font {
   glyphs = Map.of_pairs([
@@ -13,7 +15,7 @@ fn small_font(limits: FontLimits = FontLimits {}) -> Font {
 fn rows_of(text: Str, align: Align = :center) -> List<List<u8>> {
   var font = small_font()
   strip = font.prepare(text, align)
-  List.filled_by(strip.height, y => copy strip.row(y))
+  List.filled_by(strip.height, y => copy strip.run(y, Span { start: 0, end: strip.width }))
 }
 
 test "glyphs follow the pen, each at its own height" {
@@ -45,7 +47,7 @@ test "a character with no glyph is refused" {
 }
 
 test "a strip can be as large as the limit, and no larger" {
-  var font = small_font(FontLimits { strip_bytes: 16 })
+  var font = small_font(FontLimits { strip_bytes: Int(strip_bytes(4, 2)) })
   expect font.prepare("aa") succeeds
   expect font.prepare("a ") fails :too_large
 }
@@ -65,7 +67,7 @@ test "a text is drawn once for each alignment" {
 }
 
 test "a full cache drops the strip that was used longest ago" {
-  var font = small_font(FontLimits { cache_bytes: 600 })
+  var font = small_font(FontLimits { cache_bytes: 800 })
   for text in ["a", "b", "a", "j", "a"] { _ = font.prepare(text) }
   expect font.strips_drawn == 3
   _ = font.prepare("b")
@@ -76,7 +78,7 @@ type Pick = Int where 0 <= it < 4
 
 test "a reused strip is the same as a fresh one" (calls: List<(Pick, Align)>) {
   texts = ["a", "a\nbb", "a\nbj", ""]
-  var font = small_font(FontLimits { cache_bytes: each(0, 600, 1 << 20) })
+  var font = small_font(FontLimits { cache_bytes: each(0, 800, 1 << 20) })
   for (pick, align) in calls {
     var fresh = small_font()
     expect font.prepare(texts[pick], align) == fresh.prepare(texts[pick], align)

@@ -17,10 +17,10 @@ pub data FieldRate { fields: RateTerm, seconds: RateTerm = 1 }
 
 pub type Ticks = i128
 
-pub fn FieldRate.ticks_per_pixel(self) -> Ticks { i128(@fields) * 1000 }
+internal fn FieldRate.ticks_per_pixel(self) -> Ticks { i128(@fields) * 1000 }
 
 // Returns how far text moves from one field to the next.
-pub fn FieldRate.ticks_per_field(self, speed: Speed) -> Ticks {
+internal fn FieldRate.ticks_per_field(self, speed: Speed) -> Ticks {
   // In pixels, the result is the speed times the length of a field, with no remainder.
   claim match speed {
     :per_second(pace) => result * @fields * 1000 == pace.units * @seconds * @ticks_per_pixel()
@@ -36,7 +36,7 @@ pub fn FieldRate.ticks_per_field(self, speed: Speed) -> Ticks {
 // An exact distance of `pixels` and `numerator / denominator` more, in its lowest terms.
 pub data Distance { pixels: Int, numerator: Int, denominator: Int }
 
-pub fn FieldRate.distance(self, ticks: Ticks) -> Distance {
+internal fn FieldRate.distance(self, ticks: Ticks) -> Distance {
   require ticks >= 0
 
   unit = Int(@ticks_per_pixel())
@@ -47,7 +47,7 @@ pub fn FieldRate.distance(self, ticks: Ticks) -> Distance {
 
 // Returns a distance in 256ths of a pixel, rounded down. That's only for drawing: it's worked out
 // afresh for each field, and never added up.
-pub fn FieldRate.subpixels(self, ticks: Ticks) -> Int {
+internal fn FieldRate.subpixels(self, ticks: Ticks) -> Int {
   require ticks >= 0
 
   Int(ticks * 256 / @ticks_per_pixel())

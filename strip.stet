@@ -1,10 +1,12 @@
 // Text that has been drawn and softened once, so that each field only has to shift it.
 
+import ./span { Span, empty_span }
+
 // Where lines of different widths sit in a strip, and where the strip sits in a roll.
 pub type Align = left | center | right
 
 // Returns where something starts, given the room that's left over beside it.
-pub fn Align.offset(self, spare: Size) -> Size {
+internal fn Align.offset(self, spare: Size) -> Size {
   match self {
     :left => 0
     :center => spare / 2
@@ -12,50 +14,91 @@ pub fn Align.offset(self, spare: Size) -> Size {
   }
 }
 
+// Softening spreads into a row above the text and a row below it, which are part of the strip.
+// Around those is a blank border of one pixel, which isn't. It lets drawing blend any pixel with
+// its neighbor, with no special case at the edges.
 pub type Strip {
   pub readonly width: Size,
-  // This includes the row above the text and the row below it that softening spreads into.
   pub readonly height: Size,
   pub readonly align: Align,
-  // How many columns at the left, and rows at the top, have no ink.
-  pub readonly blank_columns: Size,
-  pub readonly blank_rows: Size,
-  // How much of each pixel is ink, from 0 to 255, row by row.
+  // How much of each pixel is ink, from 0 to 255, row by row. This includes the border.
   coverage: List<u8>,
-} where coverage.size == width * height and blank_columns <= width and blank_rows <= height
-
-// Softens a picture of sharp text. Its first and last rows have to be blank.
-pub fn Strip.soften(width: Size, height: Size, align: Align, take coverage: List<u8>) -> Strip {
-  require height >= 2, coverage.size == width * height
-
-  // Rows are softened in place, so these keep the sharp rows that are still needed.
-  var above = List.filled(width, u8(0)), sharp = List.filled(width, u8(0))
-  blank = List.filled(width, u8(0))
-  var blank_columns = width, blank_rows = height
-  for y in 0..height {
-    start = y * width
-    end = start + width
-    sharp.copy_from(coverage[start..end])
-    if y + 1 < height {
-      soften_row(above, sharp, coverage[end..end + width], edit coverage[start..end])
-    } else {
-      soften_row(above, sharp, blank, edit coverage[start..end])
-    }
-
-    swap(edit above, edit sharp)
-    if coverage[start..start + blank_columns].find_where(ink => ink > 0) is some(x) {
-      blank_columns = x
-      blank_rows = min(blank_rows, y)
-    }
-  }
-
-  Strip { width, height, align, blank_columns, blank_rows, coverage }
+  // The columns that have ink, for each row of `coverage`.
+  inked: List<Span>,
 }
 
-pub fn Strip.row(self, y: Size) -> [u8] {
-  require y < @height
+// Returns the memory that a strip takes, for text of this size.
+internal fn strip_bytes(text_width: Size, text_height: Size) -> i128 {
+  span_bytes = 16
+  (i128(text_width) + 2 + span_bytes) * (text_height + 4)
+}
 
-  @coverage[y * @width..(y + 1) * @width]
+internal fn Strip.bytes(self) -> Int { Int(strip_bytes(@width, @height - 2)) }
+
+// Returns part of a row. Both may reach into the border.
+internal fn Strip.run(self, y: Int, columns: Span) -> [u8] {
+  require -1 <= y <= @height, -1 <= columns.start <= columns.end <= @width + 1
+
+  origin = (y + 1) * (@width + 2) + 1
+  @coverage[origin + columns.start..origin + columns.end]
+}
+
+internal fn Strip.inked_columns(self, y: Int) -> Span { @inked[y + 1] }
+
+// Returns how many rows at the top have no ink.
+internal fn Strip.blank_rows(self) -> Int {
+  @inked[1..].find_where(span => not span.is_empty()) else @height
+}
+
+// Returns how many columns at the left have no ink.
+internal fn Strip.blank_columns(self) -> Int {
+  var blank = @width
+  for span in @inked {
+    if not span.is_empty() { blank = min(blank, span.start) }
+  }
+
+  blank
+}
+
+// Sharp text that's on its way to being a strip, and is already laid out as one.
+internal type Sketch { width: Size, height: Size, coverage: List<u8> }
+
+internal fn Sketch.new(width: Size, height: Size) -> Sketch {
+  Sketch { width, height, coverage: List.filled((width + 2) * (height + 4), u8(0)) }
+}
+
+// Ink adds up, so that letters that join show no seam in a pixel that they share.
+internal fn Sketch.add_ink(edit self, x: Size, y: Size, ink: [u8]) {
+  require x + ink.size <= @width, y < @height
+
+  start = (y + 2) * (@width + 2) + x + 1
+  edit row = @coverage[start..start + ink.size]
+  for i in 0..ink.size { row[i] = row[i].saturating_add(ink[i]) }
+}
+
+internal fn Sketch.soften(take self, align: Align) -> Strip {
+  var coverage = take @coverage, inked: List<Span> = [empty_span]
+  stride = @width + 2
+
+  // Rows are softened in place, so these keep the sharp rows that are still needed.
+  var above = List.filled(stride, u8(0)), sharp = List.filled(stride, u8(0))
+  for y in 1..@height + 3 {
+    start = y * stride
+    end = start + stride
+    sharp.copy_from(coverage[start..end])
+    soften_row(above, sharp, coverage[end..end + stride], edit coverage[start..end])
+    swap(edit above, edit sharp)
+    inked.push(inked_span(coverage[start + 1..end - 1]))
+  }
+
+  inked.push(empty_span)
+  Strip { width: @width, height: @height + 2, align, coverage, inked }
+}
+
+fn inked_span(row: [u8]) -> Span {
+  first = row.find_where(ink => ink > 0) else return empty_span
+  last = row.find_last_where(ink => ink > 0) else panic("the row has ink")
+  Span { start: first, end: last + 1 }
 }
 
 simd fn soften_row(above: [u8], row: [u8], below: [u8], edit out: [u8]) {
