@@ -4,7 +4,7 @@
 // whole number of them in one field, which leaves nothing to round and so nothing to drift.
 
 // A number of pixels, to a thousandth.
-type Thousandths = Decimal(3)
+pub type Thousandths = Decimal(3)
 pub type Pace = Thousandths where 0 <= it <= 1_000_000
 
 // How many pixels text moves in a second, or from one field to the next.
@@ -18,6 +18,8 @@ pub data FieldRate { fields: RateTerm, seconds: RateTerm = 1 }
 pub type Ticks = i128
 
 internal fn FieldRate.ticks_per_pixel(self) -> Ticks { i128(@fields) * 1000 }
+
+internal fn FieldRate.ticks(self, pixels: Size) -> Ticks { @ticks_per_pixel() * pixels }
 
 // Returns how far text moves from one field to the next.
 internal fn FieldRate.ticks_per_field(self, speed: Speed) -> Ticks {

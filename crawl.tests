@@ -1,0 +1,74 @@
+const small = Format { width: 6, height: 6, rate: rate_50 }
+const whole = Area { left: 0, top: 0, width: 6, height: 6 }
+
+// Each character is one row high. "." is a dot, and "-" is a stroke.
+fn prepared(text: Str, align: Align = :center) -> Frozen<Strip> {
+  glyphs = Map.of_pairs([
+    ('.', Glyph { width: 1, height: 1, coverage: [200], advance: 1 }),
+    ('-', Glyph { width: 3, height: 1, coverage: [255, 255, 255], advance: 3 }),
+    (' ', Glyph { width: 0, height: 0, coverage: [], advance: 1 }),
+  ])
+
+  var typeface = Font.new(1, glyphs)
+  typeface.prepare(text, align)
+}
+
+fn Screen.next_field(edit self) -> Field {
+  parity = @draw_field()
+  @field(parity)
+}
+
+fn keys(drawn: Field) -> List<List<u32>> {
+  drawn.pixels.chunks(drawn.width).map(row => row.map(pixel => pixel >> 24))
+}
+
+const clear_row: List<u32> = [0, 0, 0, 0, 0, 0]
+
+test "a crawl has moved on between the two fields of a frame" {
+  var screen = Screen.new(small)
+  ticker = screen.add_lane(:crawl, whole, :per_second(75))
+  _ = screen.add(ticker, prepared("."))
+  expect keys(screen.next_field()) == [clear_row, [0, 0, 0, 0, 50, 50], clear_row]
+  expect keys(screen.next_field()) == [[0, 0, 0, 50, 0, 0], [0, 0, 0, 50, 0, 0], clear_row]
+}
+
+test "a roll rises from the bottom, where its alignment puts it" {
+  (align, x) = each((Align.left, 0), (:center, 2), (:right, 5))
+  var screen = Screen.new(small)
+  credits = screen.add_lane(:roll, whole, :per_field(1.5))
+  _ = screen.add(credits, prepared(".", align))
+  expect keys(screen.next_field()).map(row => row[x]) == [0, 0, 25]
+  expect keys(screen.next_field()).map(row => row[x]) == [0, 50, 50]
+}
+
+test "fields alternate, starting with the format's first" {
+  var hd = Screen.new(small), sd = Screen.new(sd_480i59_94)
+  for parity in [Parity.top, :bottom, :top] {
+    expect hd.draw_field() == parity and sd.draw_field() != parity
+  }
+}
+
+test "a later lane is drawn over an earlier one" {
+  var screen = Screen.new(small)
+  for color in [Color { red: 255, green: 0, blue: 0 }, Color { red: 0, green: 0, blue: 255 }] {
+    _ = screen.add(screen.add_lane(:crawl, whole, :per_field(3)), prepared("-\n-\n-"), color)
+  }
+
+  expect screen.next_field().pixels[6 + 4] == 0xff00_00ff
+}
+
+test "a lane has to be on the screen" {
+  var screen = Screen.new(small)
+  expect screen.add_lane(:crawl, Area { ..whole, left: 1 }, :per_field(1)) fails OffScreen {}
+  expect screen.add_lane(:roll, Area { ..whole, top: 65_535 }, :per_field(1)) fails OffScreen {}
+}
+
+test "text has to fit across its lane, softened edges included" {
+  var screen = Screen.new(small)
+  ticker = screen.add_lane(:crawl, Area { ..whole, height: 3 }, :per_field(1))
+  credits = screen.add_lane(:roll, whole, :per_field(1))
+  expect screen.add(ticker, prepared("---")) succeeds
+  expect screen.add(ticker, prepared(".\n.")) fails DoesNotFit { needed: 4, available: 3 }
+  expect screen.add(credits, prepared("--")) succeeds
+  expect screen.add(credits, prepared("--.")) fails DoesNotFit { needed: 7, available: 6 }
+}

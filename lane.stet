@@ -1,0 +1,86 @@
+// A part of the screen that messages cross at one speed.
+
+import ./belt { Belt, Message, Trip }
+import ./field { Dimension, Field, Motion, Placement }
+import ./motion { FieldRate, Speed, Ticks }
+import ./pixels { Pixel }
+import ./span { Span }
+import ./strip { Strip }
+
+// A rectangle, in the columns and rows of a whole frame.
+pub data Area { left: u16, top: u16, width: Dimension, height: Dimension }
+
+// A strip is taller than its crawl, or wider than its roll, so part of it would be cut off.
+pub data DoesNotFit { needed: Int, available: Int }
+
+DoesNotFit is Shown {
+  fn text(self) -> Text {
+    "the text needs {@needed} pixels across its lane, which has {@available}"
+  }
+}
+
+internal data Look { strip: Frozen<Strip>, color: Pixel }
+
+internal type Lane {
+  motion: Motion,
+  area: Area,
+  rate: FieldRate,
+  pub speed: Speed,
+  pub belt: Belt<Look>,
+}
+
+internal fn Lane.new(
+  motion: Motion,
+  area: Area,
+  rate: FieldRate,
+  speed: Speed,
+  gap: Dimension,
+) -> Lane {
+  length = match motion {
+    :crawl => area.width
+    :roll => area.height
+  }
+
+  belt = Belt<Look>.new(rate.ticks(length), rate.ticks(gap))
+  Lane { motion, area, rate, speed, belt }
+}
+
+internal fn Lane.add(edit self, id: Int, take look: Look, repeats: Bool) fails DoesNotFit {
+  strip = look.strip
+  (length, lead, needed, available) = match @motion {
+    :crawl => (strip.width, strip.blank_columns(), strip.height, @area.height)
+    :roll => (strip.height, strip.blank_rows(), strip.width, @area.width)
+  }
+
+  if needed > available { fail DoesNotFit { needed, available } }
+  @belt.add(Message {
+    id,
+    length: @rate.ticks(length),
+    lead: @rate.ticks(lead),
+    repeats,
+    content: look,
+  })
+}
+
+internal fn Lane.advance(edit self, fields: u32) {
+  @belt.advance(@rate.ticks_per_field(@speed) * fields)
+}
+
+internal fn Lane.draw(self, edit field: Field) {
+  columns = Span { start: @area.left, end: Int(@area.left) + @area.width }
+  rows = Span { start: @area.top, end: Int(@area.top) + @area.height }
+  for trip in @belt.trips {
+    look = trip.message.content
+    field.paint(look.strip, look.color, @placement(look.strip, trip.travelled), columns, rows)
+  }
+}
+
+fn Lane.placement(self, strip: Strip, travelled: Ticks) -> Placement {
+  subpixels = @rate.subpixels(travelled)
+  (x, y) = match @motion {
+    :crawl => (@area.width - subpixels / 256, (@area.height - strip.height) / 2)
+    :roll => (strip.align.offset(@area.width - strip.width), @area.height - subpixels / 256)
+  }
+
+  Placement { left: @area.left + x, top: @area.top + y, motion: @motion, phase: subpixels % 256 }
+}
