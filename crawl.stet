@@ -114,6 +114,36 @@ pub fn Screen.add(
   MessageId { lane: to.index, serial }
 }
 
+// A message is visible from the first field in which its ink has passed the lane's edge, until its
+// tail has left.
+pub type Status = waiting | visible | gone
+
+pub fn Screen.status(self, message: MessageId) -> Status {
+  belt = @lanes[message.lane].belt
+  if belt.position(message.serial) is not none { return :visible }
+  if belt.is_waiting(message.serial) { :waiting } else { :gone }
+}
+
+// Returns how far a visible message's front has travelled from the edge where it entered. If it
+// repeats, that's for the oldest copy on the screen.
+pub fn Screen.position(self, message: MessageId) -> Distance? {
+  @format.rate.distance(try @lanes[message.lane].belt.position(message.serial))
+}
+
+// A message that's visible finishes its trip, and doesn't repeat. One that's waiting never appears.
+pub fn Screen.withdraw(edit self, message: MessageId) {
+  @lanes[message.lane].belt.withdraw(message.serial)
+}
+
+// The lane carries on from exactly where it is. A speed of 0 holds it still.
+pub fn Screen.set_speed(edit self, of: LaneId, speed: Speed) { @lanes[of.index].speed = speed }
+
+// Lets fields go by without drawing them, as when the caller has fallen behind the screen.
+pub fn Screen.skip_fields(edit self, count: u32) {
+  for edit each in @lanes { each.advance(count) }
+  @fields_elapsed += count
+}
+
 pub fn Screen.next_parity(self) -> Parity {
   if (@fields_elapsed + @format.first_field.first_row) % 2 == 0 { :top } else { :bottom }
 }
@@ -121,8 +151,7 @@ pub fn Screen.next_parity(self) -> Parity {
 // Moves everything on by one field's time, draws that field, and says which of the two it was.
 pub fn Screen.draw_field(edit self) -> Parity {
   parity = @next_parity()
-  for edit each in @lanes { each.advance(1) }
-  @fields_elapsed += 1
+  @skip_fields(1)
 
   edit target = match parity {
     :top => @top

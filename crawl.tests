@@ -72,3 +72,69 @@ test "text has to fit across its lane, softened edges included" {
   expect screen.add(credits, prepared("--")) succeeds
   expect screen.add(credits, prepared("--.")) fails DoesNotFit { needed: 7, available: 6 }
 }
+
+fn is_clear(drawn: Field) -> Bool { drawn.pixels.all(pixel => pixel == 0) }
+
+test "a withdrawn message that's visible finishes its trip as if nothing had happened" {
+  var screen = Screen.new(small)
+  ticker = screen.add_lane(each(Motion.all), whole, :per_field(0.75))
+  var undisturbed = copy screen
+  message = screen.add(ticker, prepared("-"), repeats: true)
+  _ = undisturbed.add(ticker, prepared("-"))
+  expect screen.next_field().pixels == undisturbed.next_field().pixels
+
+  screen.withdraw(message)
+  expect screen.status(message) == :visible
+  for _ in 0..100 {
+    expect screen.next_field().pixels == undisturbed.next_field().pixels
+  }
+
+  expect screen.status(message) == :gone
+}
+
+test "a withdrawn message never appears, even if only blanks kept it from view" {
+  (direction, text) = each((Motion.crawl, "   -"), (:roll, "\n\n\n-"))
+  var screen = Screen.new(small)
+  message = screen.add(screen.add_lane(direction, whole, :per_field(1)), prepared(text))
+  for _ in 0..each(0..=3) { expect is_clear(screen.next_field()) }
+  expect screen.status(message) == :waiting
+
+  screen.withdraw(message)
+  screen.withdraw(message)
+  expect screen.status(message) == :gone
+  for _ in 0..20 { expect is_clear(screen.next_field()) }
+}
+
+test "a change of speed carries on from the exact position" {
+  var screen = Screen.new(Format { ..small, rate: rate_59_94 })
+  ticker = screen.add_lane(:crawl, whole, :per_second(20))
+  message = screen.add(ticker, prepared("-"))
+  expect screen.position(message) is none
+  for speed in [Speed.per_second(20), :per_field(0), :per_field(1.5)] {
+    screen.set_speed(ticker, speed)
+    _ = screen.draw_field()
+  }
+
+  // 20 * 1001 / 60000 + 1.5
+  expect screen.position(message) == Distance { pixels: 1, numerator: 2501, denominator: 3000 }
+}
+
+test "a ticker is exactly in place after a year" {
+  var screen = Screen.new(Format { ..small, rate: rate_59_94 })
+  ticker = screen.add_lane(:crawl, whole, :per_second(0.007), gap: 4)
+  message = screen.add(ticker, prepared("-"), repeats: true)
+
+  // That's 31,531,500 seconds, and so 31,531.5 repeats of 7 pixels.
+  screen.skip_fields(1_890_000_000)
+  expect screen.position(message) == Distance { pixels: 3, numerator: 1, denominator: 2 }
+}
+
+test "the highest speed and the longest skip don't overflow" {
+  term = each(1, (1 << 32) - 1)
+  rate = FieldRate { fields: term, seconds: (1 << 32) - term }
+  var screen = Screen.new(Format { ..small, rate })
+  ticker = screen.add_lane(:crawl, whole, each(Speed.per_second(1_000_000), :per_field(1_000_000)))
+  message = screen.add(ticker, prepared("-"))
+  screen.skip_fields(0xffff_ffff)
+  expect screen.status(message) == :gone and screen.next_field().parity == :bottom
+}
