@@ -1,0 +1,55 @@
+// Measures the fields as a viewer sees them, with no knowledge of how they're filtered.
+
+import crawl { Area, Field, FieldRate, Font, Format, Glyph, Motion, Screen, Thousandths }
+
+const format = Format { width: 40, height: 40, rate: FieldRate { fields: 50 } }
+
+type Pace = Int where 250 <= it <= 5000
+
+// Returns a field's total ink, and the column and the row of the ink's center.
+fn measure(field: Field) -> (Int, F64, F64) {
+  var ink = 0, x = 0, y = 0
+  for at, pixel in field.pixels {
+    key = Int(pixel >> 24)
+    ink += key
+    x += key * (at % field.width)
+    y += key * (at / field.width * 2 + field.parity.first_row)
+  }
+
+  (ink, F64(x) / F64(ink), F64(y) / F64(ink))
+}
+
+fn expect_steady_dot(motion: Motion, top: u16, pace: Pace) {
+  dot = Glyph { width: 1, height: 1, coverage: [255], advance: 1 }
+  var font = Font.new(1, Map.of_pairs([('.', dot)])), screen = Screen.new(format)
+  area = Area { left: 0, top, width: 40, height: 39 }
+  lane = screen.add_lane(motion, area, :per_field(Thousandths.units(pace)))
+  _ = screen.add(lane, font.prepare("."))
+
+  // Let it get clear of the edge.
+  screen.skip_fields(u32(4000 / pace + 1))
+  for _ in 0..6 {
+    parity = screen.draw_field()
+    (ink, x, y) = measure(screen.field(parity))
+
+    // Each field has half of the dot. It's on at most four pixels, and each is rounded.
+    expect 126 <= ink <= 130
+
+    travelled = F64(screen.fields_elapsed * pace) / 1000.0
+    error = match motion {
+      :crawl => x - (40.0 - travelled)
+      :roll => y - (F64(top) + 40.0 - travelled)
+    }
+
+    expect error.abs() < 0.025
+  }
+}
+
+test "a dot keeps its brightness and moves evenly" (motion: Motion, is_odd: Bool, pace: Pace) {
+  expect_steady_dot(motion, u16(Int(is_odd)), pace)
+}
+
+// At an odd number of rows a field, a roll shows the same half of its rows in every field.
+test "a dot is steady at whole and half speeds too" {
+  expect_steady_dot(each(Motion.all), each(0, 1), each(500, 1000, 1500, 2000, 3000))
+}
