@@ -80,8 +80,14 @@ internal fn Field.paint(
     near = strip.run(strip_y, source)
     far = strip.run(strip_y + down, source.shifted(right))
     row = y / 2
-    target = source.shifted(row * @width + at.left)
-    pixels.paint(near, far, at.phase, color, edit @pixels[target.start..target.end])
-    @painted[row] = @painted[row].hull(source.shifted(at.left))
+    reach = source.shifted(at.left)
+    edit target = @pixels[row * @width + reach.start..row * @width + reach.end]
+    if reach.overlap(@painted[row]).is_empty() {
+      pixels.paint_clear(near, far, at.phase, color, edit target)
+    } else {
+      pixels.paint(near, far, at.phase, color, edit target)
+    }
+
+    @painted[row] = @painted[row].hull(reach)
   }
 }

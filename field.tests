@@ -59,3 +59,14 @@ test "the top field has the extra row of an odd height" {
   expect Field.new(:top, 2, 5).pixels.size == 6 and Field.new(:bottom, 2, 5).pixels.size == 4
   expect Field.new(:bottom, 2, 1).pixels.is_empty()
 }
+
+test "strips that overlap are blended" (dots: List<(Nearby, Nearby, Motion, Phase)>) {
+  var field = Field.new(:top, 4, 4), expected = [Pixel(0); 8]
+  for (left, top, motion, phase) in dots {
+    at = Placement { left, top, motion, phase }
+    field.paint(dot(), pixels.white.pixel(), at, everywhere, everywhere)
+    pixels.mix(field_with_dot(:top, at).pixels, edit expected)
+  }
+
+  expect field.pixels == expected
+}

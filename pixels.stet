@@ -24,6 +24,13 @@ pub simd fn paint(near: [u8], far: [u8], phase: Phase, color: Pixel, edit out: [
   }
 }
 
+// Does what `paint` does to a clear row, without reading it.
+pub simd fn paint_clear(near: [u8], far: [u8], phase: Phase, color: Pixel, edit out: [Pixel]) {
+  require near.size == out.size, far.size == out.size
+
+  for x in 0..out.size { out[x] = scaled(color, between(near[x], far[x], phase)) }
+}
+
 // Lays a row of graphics over a row of video.
 pub simd fn mix(graphics: [Pixel], edit video: [Pixel]) {
   require graphics.size == video.size
@@ -32,7 +39,7 @@ pub simd fn mix(graphics: [Pixel], edit video: [Pixel]) {
 }
 
 inline fn between(near: u8, far: u8, phase: Phase) -> u8 {
-  u8((u32(near) * u32(256 - phase) + u32(far) * u32(phase) + 128) >> 8)
+  u8((u16(near) * u16(256 - phase) + u16(far) * u16(phase) + 128) >> 8)
 }
 
 // No channel of `top` is above its alpha, so none of the sums carries into its neighbor.

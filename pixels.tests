@@ -43,3 +43,11 @@ test "paint goes over what's there" (near: u8, far: u8, phase: Phase, color: Col
   ink = channels(color.pixel()).map(channel => plain_scaled(channel, coverage))
   expect channels(row[0]) == plain_over(ink, channels(under))
 }
+
+test "the fast way to paint a clear row agrees" (inks: List<(u8, u8)>, phase: Phase, color: Color) {
+  (near, far) = (inks.map(ink => ink.0), inks.map(ink => ink.1))
+  var plain = List.filled(inks.size, Pixel(0)), fast = List.filled(inks.size, Pixel(1))
+  paint(near, far, phase, color.pixel(), edit plain)
+  paint_clear(near, far, phase, color.pixel(), edit fast)
+  expect fast == plain
+}
