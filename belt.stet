@@ -34,7 +34,14 @@ pub fn Belt.new(length: Ticks, gap: Ticks) -> Belt<T> {
   Belt { length, gap, trips: [], waiting: Deque(), next_position: 0 }
 }
 
-pub fn Belt.add(edit self, take message: Message<T>) { @waiting.push_back(message) }
+pub fn Belt.add(edit self, take message: Message<T>) {
+  claim identical(@trips, old @trips)
+  claim every id: Int {
+    @is_waiting(id) == ((old self).is_waiting(id) or id == (old message).id)
+  }
+
+  @waiting.push_back(message)
+}
 
 pub fn Belt.is_waiting(self, id: Int) -> Bool { @waiting.any(message => message.id == id) }
 
@@ -46,6 +53,15 @@ pub fn Belt.position(self, id: Int) -> Ticks? {
 // Moves everything along. The cost depends on how many trips start, and not on the distance.
 pub fn Belt.advance(edit self, distance: Ticks) {
   require distance >= 0
+
+  claim @has_moved(old self, distance)
+  claim every id: Int {
+    if @holds(id) { (old self).holds(id) }
+  }
+
+  claim every id: Int {
+    if @is_waiting(id) { (old self).is_waiting(id) }
+  }
 
   length = @length
   for edit trip in @trips { trip.travelled += distance }
@@ -72,7 +88,26 @@ fn Trip.has_crossed(self, lane_length: Ticks) -> Bool {
 
 // Takes a message out of the line, and those behind it move up. Trips that have started carry on.
 pub fn Belt.withdraw(edit self, id: Int) {
+  claim identical(@trips, old @trips)
+  claim every other: Int {
+    @is_waiting(other) == ((old self).is_waiting(other) and other != id)
+  }
+
   // Its blank front may have passed the edge already, and the next message mustn't inherit that.
   if @waiting.first() is some(next) and next.id == id { @next_position = min(@next_position, 0) }
   @waiting.retain(message => message.id != id)
+}
+
+pub spec fn Belt.holds(self, id: Int) -> Bool {
+  @is_waiting(id) or any trip in @trips { trip.message.id == id }
+}
+
+// Each trip has gone exactly `distance` further, and is only over if that took its tail out of the
+// lane.
+pub spec fn Belt.has_moved(self, before: Belt<T>, distance: Int) -> Bool {
+  every earlier in before.trips {
+    earlier.travelled + distance >= before.length + earlier.message.length or any trip in @trips {
+      identical(trip.message, earlier.message) and trip.travelled == earlier.travelled + distance
+    }
+  }
 }

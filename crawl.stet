@@ -150,6 +150,9 @@ pub fn Screen.next_parity(self) -> Parity {
 
 // Moves everything on by one field's time, draws that field, and says which of the two it was.
 pub fn Screen.draw_field(edit self) -> Parity {
+  claim result == (old self).next_parity() and @next_parity() != result
+  claim if result is :top { identical(@bottom, old @bottom) } else { identical(@top, old @top) }
+
   parity = @next_parity()
   @skip_fields(1)
 

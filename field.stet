@@ -31,6 +31,7 @@ pub type Field {
   // Each row is clear outside its span, so clearing and mixing can skip most of a screen.
   painted: List<Span>,
 }
+  claim every span in @painted { 0 <= span.start <= span.end <= @width }
 
 internal fn Field.new(parity: Parity, width: Dimension, frame_height: Dimension) -> Field {
   rows = (frame_height + 1 - parity.first_row) / 2
@@ -41,6 +42,10 @@ internal fn Field.new(parity: Parity, width: Dimension, frame_height: Dimension)
 // Lays the field over its own rows of a whole frame of video.
 pub fn Field.mix_over(self, edit frame: [Pixel]) {
   require frame.size == @width * @frame_height
+
+  claim every at in 0..frame.size {
+    if at / @width % 2 != @parity.first_row { frame[at] == (old frame)[at] }
+  }
 
   for row, span in @painted {
     y = 2 * row + @parity.first_row
