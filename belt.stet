@@ -27,6 +27,11 @@ pub type Belt<T: Owned + Copy> {
   // until the one before has left enough room.
   next_position: Ticks,
 } where length > 0 and gap > 0
+  // No message runs into the one ahead, and nor will the next one to enter.
+  claim every later in 0..@trips.size {
+    every earlier in 0..later { @trips[earlier].tail() - @trips[later].travelled >= @gap }
+  }
+  claim every trip in @trips { trip.tail() - @next_position >= @gap }
 
 pub fn Belt.new(length: Ticks, gap: Ticks) -> Belt<T> {
   require length > 0, gap > 0
@@ -68,7 +73,11 @@ pub fn Belt.advance(edit self, distance: Ticks) {
   @trips.retain(trip => not trip.has_crossed(length))
 
   @next_position += distance
-  while @waiting.first() is some(next) and @next_position > next.lead { @start_trip() }
+  while @waiting.first() is some(next) and @next_position > next.lead {
+    decreases @next_position
+
+    @start_trip()
+  }
 
   // An idle belt doesn't save up distance, or its next message would appear in mid-screen.
   if @waiting.is_empty() { @next_position = min(@next_position, 0) }
@@ -111,3 +120,5 @@ pub spec fn Belt.has_moved(self, before: Belt<T>, distance: Int) -> Bool {
     }
   }
 }
+
+spec fn Trip.tail(self) -> Int { @travelled - @message.length }

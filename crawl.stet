@@ -75,6 +75,12 @@ pub type Screen {
   lanes: List<Lane> = [],
   messages_added: Int = 0,
 }
+  // A message that's gone never comes back.
+  claim every pub method {
+    every message: MessageId {
+      if (old self).is_gone(message) { @is_gone(message) }
+    }
+  }
 
 pub fn Screen.new(format: Format) -> Screen {
   top = Field.new(:top, format.width, format.height)
@@ -91,6 +97,8 @@ pub fn Screen.add_lane(
   speed: Speed,
   gap: Dimension = 32,
 ) -> LaneId fails OffScreen {
+  claim @has_same_trips(old self)
+
   if area.left + area.width > @format.width or area.top + area.height > @format.height {
     fail OffScreen {}
   }
@@ -108,6 +116,9 @@ pub fn Screen.add(
   color: Color = pixels.white,
   repeats: Bool = false,
 ) -> MessageId fails DoesNotFit {
+  claim @has_same_trips(old self)
+  claim if succeeds { result.serial < @messages_added }
+
   serial = @messages_added
   @lanes[to.index].add(serial, Look { strip: text, color: color.pixel() }, repeats)
   @messages_added += 1
@@ -119,6 +130,8 @@ pub fn Screen.add(
 pub type Status = waiting | visible | gone
 
 pub fn Screen.status(self, message: MessageId) -> Status {
+  claim if @is_gone(message) { result == :gone }
+
   belt = @lanes[message.lane].belt
   if belt.position(message.serial) is not none { return :visible }
   if belt.is_waiting(message.serial) { :waiting } else { :gone }
@@ -132,14 +145,25 @@ pub fn Screen.position(self, message: MessageId) -> Distance? {
 
 // A message that's visible finishes its trip, and doesn't repeat. One that's waiting never appears.
 pub fn Screen.withdraw(edit self, message: MessageId) {
+  claim @has_same_trips(old self) and @status(message) != :waiting
+  claim if (old self).status(message) == :waiting and message.serial < @messages_added {
+    @is_gone(message)
+  }
+
   @lanes[message.lane].belt.withdraw(message.serial)
 }
 
 // The lane carries on from exactly where it is. A speed of 0 holds it still.
-pub fn Screen.set_speed(edit self, of: LaneId, speed: Speed) { @lanes[of.index].speed = speed }
+pub fn Screen.set_speed(edit self, of: LaneId, speed: Speed) {
+  claim @has_same_trips(old self)
+
+  @lanes[of.index].speed = speed
+}
 
 // Lets fields go by without drawing them, as when the caller has fallen behind the screen.
 pub fn Screen.skip_fields(edit self, count: u32) {
+  claim @has_moved(old self, count)
+
   for edit each in @lanes { each.advance(count) }
   @fields_elapsed += count
 }
@@ -150,6 +174,7 @@ pub fn Screen.next_parity(self) -> Parity {
 
 // Moves everything on by one field's time, draws that field, and says which of the two it was.
 pub fn Screen.draw_field(edit self) -> Parity {
+  claim @has_moved(old self, 1)
   claim result == (old self).next_parity() and @next_parity() != result
   claim if result is :top { identical(@bottom, old @bottom) } else { identical(@top, old @top) }
 
@@ -171,5 +196,25 @@ pub fn Screen.field(self, parity: Parity) -> read Field {
   match parity {
     :top => @top
     :bottom => @bottom
+  }
+}
+
+// The claims above are written in these terms.
+
+// The message was added once, and is now neither visible nor waiting.
+spec fn Screen.is_gone(self, message: MessageId) -> Bool {
+  message.lane < @lanes.size
+    and message.serial < @messages_added
+    and not @lanes[message.lane].belt.holds(message.serial)
+}
+
+spec fn Screen.has_same_trips(self, before: Screen) -> Bool {
+  @lanes.size >= before.lanes.size
+    and every i, earlier in before.lanes { identical(@lanes[i].belt.trips, earlier.belt.trips) }
+}
+
+spec fn Screen.has_moved(self, before: Screen, fields: Int) -> Bool {
+  @lanes.size == before.lanes.size and every i, earlier in before.lanes {
+    @lanes[i].belt.has_moved(earlier.belt, earlier.rate.ticks_per_field(earlier.speed) * fields)
   }
 }

@@ -24,7 +24,7 @@ internal data Look { strip: Frozen<Strip>, color: Pixel }
 internal type Lane {
   motion: Motion,
   area: Area,
-  rate: FieldRate,
+  pub readonly rate: FieldRate,
   pub speed: Speed,
   pub belt: Belt<Look>,
 }

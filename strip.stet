@@ -110,5 +110,7 @@ simd fn soften_row(above: [u8], row: [u8], below: [u8], edit out: [u8]) {
 // Each row keeps half of its ink, and gives a quarter to each neighbor. The neighbors are both in
 // the other field, so each field gets half, whichever one the row is in.
 fn softened(above: u8, middle: u8, below: u8) -> u8 {
+  claim -2 <= 4 * result - (above + 2 * middle + below) <= 2
+
   u8((u16(above) + 2 * u16(middle) + u16(below) + 2) / 4)
 }
