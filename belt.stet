@@ -27,11 +27,9 @@ pub type Belt<T: Owned + Copy> {
   // until the one before has left enough room.
   next_position: Ticks,
 } where length > 0 and gap > 0
-  // No message runs into the one ahead, and nor will the next one to enter.
-  claim every later in 0..@trips.size {
-    every earlier in 0..later { @trips[earlier].tail() - @trips[later].travelled >= @gap }
-  }
-  claim every trip in @trips { trip.tail() - @next_position >= @gap }
+  claim @keeps_gaps()
+  // No ink of a waiting message has passed the edge.
+  claim @next_position <= if @waiting.first() is some(next) { next.lead } else { 0 }
 
 pub fn Belt.new(length: Ticks, gap: Ticks) -> Belt<T> {
   require length > 0, gap > 0
@@ -52,6 +50,8 @@ pub fn Belt.is_waiting(self, id: Int) -> Bool { @waiting.any(message => message.
 
 // Returns the position of a visible message, on its oldest trip.
 pub fn Belt.position(self, id: Int) -> Ticks? {
+  claim (result is not none) == any trip in @trips { trip.message.id == id }
+
   @trips.first_where(trip => trip.message.id == id)?.travelled
 }
 
@@ -60,6 +60,7 @@ pub fn Belt.advance(edit self, distance: Ticks) {
   require distance >= 0
 
   claim @has_moved(old self, distance)
+  claim every trip in @trips { (old self).leads_to(trip, distance) }
   claim every id: Int {
     if @holds(id) { (old self).holds(id) }
   }
@@ -74,21 +75,23 @@ pub fn Belt.advance(edit self, distance: Ticks) {
 
   @next_position += distance
   while @waiting.first() is some(next) and @next_position > next.lead {
+    invariant @next_position
+      <= distance + if @waiting.first() is some(first) { first.lead } else { 0 }
+    invariant @keeps_gaps() and @has_moved(old self, distance)
+    invariant every each in @trips { (old self).leads_to(each, distance) }
+    invariant every each in @waiting { (old self).is_waiting(each.id) }
+
     decreases @next_position
 
-    @start_trip()
+    message = @waiting.pop_front() else panic("a message is waiting")
+    trip = Trip { message, travelled: @next_position }
+    @next_position -= message.length + @gap
+    if message.repeats { @waiting.push_back(message) }
+    if not trip.has_crossed(length) { @trips.push(trip) }
   }
 
   // An idle belt doesn't save up distance, or its next message would appear in mid-screen.
   if @waiting.is_empty() { @next_position = min(@next_position, 0) }
-}
-
-fn Belt.start_trip(edit self) {
-  message = @waiting.pop_front() else panic("a message is waiting")
-  trip = Trip { message, travelled: @next_position }
-  @next_position -= message.length + @gap
-  if message.repeats { @waiting.push_back(message) }
-  if not trip.has_crossed(@length) { @trips.push(trip) }
 }
 
 fn Trip.has_crossed(self, lane_length: Ticks) -> Bool {
@@ -115,10 +118,27 @@ pub spec fn Belt.holds(self, id: Int) -> Bool {
 // lane.
 pub spec fn Belt.has_moved(self, before: Belt<T>, distance: Int) -> Bool {
   every earlier in before.trips {
-    earlier.travelled + distance >= before.length + earlier.message.length or any trip in @trips {
-      identical(trip.message, earlier.message) and trip.travelled == earlier.travelled + distance
-    }
+    earlier.travelled + distance >= before.length + earlier.message.length
+      or any trip in @trips { trip.follows(earlier, distance) }
   }
+}
+
+// A trip was under way already, or else its message was waiting and has slid in from the edge.
+spec fn Belt.leads_to(self, trip: Trip<T>, distance: Int) -> Bool {
+  (@is_waiting(trip.message.id) and trip.travelled <= trip.message.lead + distance)
+    or any earlier in @trips { trip.follows(earlier, distance) }
+}
+
+spec fn Trip.follows(self, earlier: Trip<T>, distance: Int) -> Bool {
+  identical(@message, earlier.message) and @travelled == earlier.travelled + distance
+}
+
+// No message runs into the one ahead, and nor will the next one to enter.
+spec fn Belt.keeps_gaps(self) -> Bool {
+  (every trip in @trips { trip.tail() - @next_position >= @gap })
+    and every later in 0..@trips.size {
+      every earlier in 0..later { @trips[earlier].tail() - @trips[later].travelled >= @gap }
+    }
 }
 
 spec fn Trip.tail(self) -> Int { @travelled - @message.length }

@@ -75,6 +75,13 @@ pub type Screen {
   lanes: List<Lane> = [],
   messages_added: Int = 0,
 }
+  claim @top.parity == :top and @bottom.parity == :bottom
+  claim every each in @lanes { each.rate == @format.rate }
+  claim every each in @lanes {
+    every serial: Int {
+      if each.belt.holds(serial) { serial < @messages_added }
+    }
+  }
   // A message that's gone never comes back.
   claim every pub method {
     every message: MessageId {
@@ -117,9 +124,10 @@ pub fn Screen.add(
   repeats: Bool = false,
 ) -> MessageId fails DoesNotFit {
   claim @has_same_trips(old self)
-  claim if succeeds { result.serial < @messages_added }
+  claim if succeeds { @status(result) == :waiting }
 
   serial = @messages_added
+  prove if to.index < @lanes.size { not @lanes[to.index].belt.holds(serial) }
   @lanes[to.index].add(serial, Look { strip: text, color: color.pixel() }, repeats)
   @messages_added += 1
   MessageId { lane: to.index, serial }
@@ -146,9 +154,7 @@ pub fn Screen.position(self, message: MessageId) -> Distance? {
 // A message that's visible finishes its trip, and doesn't repeat. One that's waiting never appears.
 pub fn Screen.withdraw(edit self, message: MessageId) {
   claim @has_same_trips(old self) and @status(message) != :waiting
-  claim if (old self).status(message) == :waiting and message.serial < @messages_added {
-    @is_gone(message)
-  }
+  claim if (old self).status(message) == :waiting { @is_gone(message) }
 
   @lanes[message.lane].belt.withdraw(message.serial)
 }
@@ -193,6 +199,8 @@ pub fn Screen.draw_field(edit self) -> Parity {
 
 // Returns the top or the bottom field, as it was last drawn.
 pub fn Screen.field(self, parity: Parity) -> read Field {
+  claim result.parity == parity
+
   match parity {
     :top => @top
     :bottom => @bottom
@@ -215,6 +223,6 @@ spec fn Screen.has_same_trips(self, before: Screen) -> Bool {
 
 spec fn Screen.has_moved(self, before: Screen, fields: Int) -> Bool {
   @lanes.size == before.lanes.size and every i, earlier in before.lanes {
-    @lanes[i].belt.has_moved(earlier.belt, earlier.rate.ticks_per_field(earlier.speed) * fields)
+    @lanes[i].belt.has_moved(earlier.belt, @format.rate.ticks_per_field(earlier.speed) * fields)
   }
 }
