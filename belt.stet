@@ -77,7 +77,11 @@ pub fn Belt.advance(edit self, distance: Ticks) {
   while @waiting.first() is some(next) and @next_position > next.lead {
     invariant @next_position
       <= distance + if @waiting.first() is some(first) { first.lead } else { 0 }
+
+    // Starting a trip leaves the others as they are.
     invariant @keeps_gaps() and @has_moved(old self, distance)
+
+    // The first invariant limits how far in a new trip can start.
     invariant every each in @trips { (old self).leads_to(each, distance) }
     invariant every each in @waiting { (old self).is_waiting(each.id) }
 
