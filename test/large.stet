@@ -1,0 +1,65 @@
+// Runs the largest inputs through a built program.
+
+import crawl { Area, Pixel, Screen }
+import ../demo/letters
+
+const format = crawl.hd_1080i59_94
+const whole = Area { left: 0, top: 0, width: 1920, height: 1080 }
+
+fn main() {
+  roll_largest_strip()
+  run_long_line()
+  use_longest_sides()
+}
+
+fn check(is_true: Bool, what: Str) {
+  if not is_true { panic("expected that {what}") }
+}
+
+fn draws_ink(edit screen: Screen) -> Bool {
+  parity = screen.draw_field()
+  var frame = List.filled(screen.format.width * screen.format.height, Pixel(0))
+  screen.field(parity).mix_over(edit frame)
+  frame.any(pixel => pixel != 0)
+}
+
+// The default limit of 256 MiB has room for 2,518 lines as wide as the screen.
+fn roll_largest_strip() {
+  var screen = Screen.new(format), font = letters.block_font(5)
+  line = "{"M".repeat(64)}\n"
+  var is_refused = false
+  _ = font.prepare(line.repeat(2519)) catch :too_large { is_refused = true }
+  check(is_refused, "one more line is refused")
+
+  strip = font.prepare(line.repeat(2518))
+  message = screen.add(screen.add_lane(:roll, whole, :per_field(1)), strip)
+  screen.skip_fields(u32(strip.height))
+  check(draws_ink(edit screen), "the last lines are drawn")
+  screen.skip_fields(1079)
+  check(screen.status(message) == :gone and not draws_ink(edit screen), "the roll ends on time")
+}
+
+// Each headline is 240 pixels long with its gap, so one enters every 100 fields.
+fn run_long_line() {
+  var screen = Screen.new(format), font = letters.block_font(5)
+  ticker = screen.add_lane(:crawl, whole, :per_field(2.4), gap: 30)
+  ids = List.filled_by(100_000, n => screen.add(ticker, font.prepare("ITEM {n % 90 + 10}")))
+  check(font.strips_drawn == 90, "strips are reused")
+
+  for id in ids[..1000] { screen.withdraw(id) }
+  screen.skip_fields(99_000 * 100)
+  check(screen.position(ids[99_999])?.pixels == 240, "the last headline is in place")
+  check(draws_ink(edit screen), "the last headlines are drawn")
+}
+
+fn use_longest_sides() {
+  for (width, height) in [(65_535, 100), (100, 65_535)] {
+    for motion in crawl.Motion.all {
+      var screen = Screen.new(crawl.Format { ..format, width, height })
+      var font = letters.block_font(2)
+      lane = screen.add_lane(motion, Area { ..whole, width, height }, :per_field(65_534.5))
+      _ = screen.add(lane, font.prepare("A"), repeats: true)
+      check(draws_ink(edit screen) and draws_ink(edit screen), "both fields are drawn")
+    }
+  }
+}
