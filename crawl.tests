@@ -138,3 +138,12 @@ test "the highest speed and the longest skip don't overflow" {
   screen.skip_fields(0xffff_ffff)
   expect screen.status(message) == :gone and screen.next_field().parity == :bottom
 }
+
+test "each refusal says what's wrong" {
+  expect "{OffScreen {}}" == "the lane's area reaches past the edge of the screen"
+  expect "{DoesNotFit { needed: 7, available: 6 }}"
+    == "the text needs 7 pixels across its lane, which has 6"
+  expect "{FontError.taller_than_line('g')}" == "the glyph for U+0067 reaches below the line"
+  expect "{FontError.wrong_coverage_size('g')}".contains("width by height")
+  expect "{TextError.too_large}".contains("strip_bytes")
+}
