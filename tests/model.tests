@@ -1,186 +1,111 @@
-// Compares the package, pixel for pixel, with a slow screen that works each one out from scratch.
+// Compares the package with the model, pixel for pixel, over generated shows.
 
-import crawl { Align, Area, FieldRate, Font, Format, Glyph, MessageId, Motion, Screen, Speed }
-import crawl { Parity, Status, Thousandths }
+import crawl { FieldRate, Thousandths }
+import ./twins { Twins }
 
-const format = Format { width: 9, height: 9, rate: FieldRate { fields: 7, seconds: 3 } }
-const area = Area { left: 1, top: 2, width: 7, height: 6 }
-
-// Distances are in these parts of a pixel.
-const unit = 7000
-
-// Each character is a single pixel, whose ink goes by its digit.
-const texts: List<Text> = ["9", "0190", "00\n59", "", "307\n060\n902", "9\n0"]
-
-fn ink_of(digit: u8) -> u8 { (digit - '0') * 28 }
-
-fn digit_font() -> Font {
-  var glyphs = Map<Char, Glyph>()
-  for digit in "0123456789".bytes {
-    glyphs[Char(digit)] = Glyph { width: 1, height: 1, coverage: [ink_of(digit)], advance: 1 }
-  }
-
-  Font.new(1, glyphs)
-}
-
-data Message { id: Int, lines: List<Text>, align: Align, repeats: Bool }
-
-fn Message.width(self) -> Int { @lines[0].size }
-fn Message.height(self) -> Int { @lines.size + 2 }
-
-fn Message.sharp(self, x: Int, y: Int) -> Int {
-  if 0 <= x < @width() and 0 <= y - 1 < @lines.size { ink_of(@lines[y - 1][x]) } else { 0 }
-}
-
-fn Message.soft(self, x: Int, y: Int) -> Int {
-  (@sharp(x, y - 1) + 2 * @sharp(x, y) + @sharp(x, y + 1) + 2) / 4
-}
-
-// Nothing is ever forgotten: each trip keeps the odometer's reading from when it started.
-data Model {
-  motion: Motion,
-  gap: Int,
-  odometer: Int = 0,
-  next_start: Int = 0,
-  line: List<Message> = [],
-  trips: List<(Message, Int)> = [],
-}
-
-fn Model.length(self, message: Message) -> Int {
-  if @motion is :crawl { message.width() } else { message.height() }
-}
-
-fn Model.first_ink(self, message: Message) -> Int {
-  var first = @length(message)
-  for y in 0..message.height() {
-    for x in 0..message.width() {
-      if message.soft(x, y) > 0 {
-        first = min(first, if @motion is :crawl { x } else { y })
-      }
-    }
-  }
-
-  first
-}
-
-fn Model.pass_field(edit self, speed: Speed) {
-  @odometer += match speed {
-    :per_field(pace) => pace.units * unit / 1000
-    :per_second(pace) => pace.units * unit * 3 / 7 / 1000
-  }
-
-  while @line.size > 0 and @odometer > @next_start + @first_ink(@line[0]) * unit {
-    message = @line.remove(0)
-    @trips.push((message, @next_start))
-    @next_start += (@length(message) + @gap) * unit
-    if message.repeats { @line.push(message) }
-  }
-}
-
-fn Model.position(self, id: Int) -> Int? {
-  lane_length = if @motion is :crawl { area.width } else { area.height }
-  for (message, start) in @trips {
-    position = @odometer - start
-    if message.id == id and position < (lane_length + @length(message)) * unit { return position }
-  }
-
-  none
-}
-
-fn Model.status(self, id: Int) -> Status {
-  if @position(id) is not none { return :visible }
-  if @line.any(message => message.id == id) { :waiting } else { :gone }
-}
-
-// The ink of different messages is simply added, so any two that touch show up as a difference.
-fn Model.coverage(self, frame_x: Int, frame_y: Int) -> Int {
-  (x, y) = (frame_x - area.left, frame_y - area.top)
-  if not (0 <= x < area.width and 0 <= y < area.height) { return 0 }
-
-  @trips.sum(((message, start)) => {
-    whole = (@odometer - start) / unit
-    part = (@odometer - start) % unit * 256 / unit
-    (near, far) = if @motion is :crawl {
-      (column, row) = (x - area.width + whole, y - (area.height - message.height()) / 2)
-      (message.soft(column, row), message.soft(column + 1, row))
-    } else {
-      spare = area.width - message.width()
-      (column, row) = (x - spare * Int(message.align) / 2, y - area.height + whole)
-      (message.soft(column, row), message.soft(column, row + 1))
-    }
-
-    (near * (256 - part) + far * part + 128) / 256
-  })
-}
+const rate = FieldRate { fields: 7, seconds: 3 }
 
 type Few = Int where 0 <= it < 6
 type Slow = Int where 0 <= it <= 9000
-type Step = add(Few, Align, Bool) | withdraw(Few) | set_speed(Bool, Slow) | skip(Few) | draw(Few)
+
+// The first number of an `add` or a `set_speed` picks the lane.
+type Step =
+  | add(Few, Few, Align, Color, Bool)
+  | withdraw(Few)
+  | set_speed(Few, Bool, Slow)
+  | skip(Few)
+  | draw(Few)
+
 type Steps = List<Step> where it.size <= 24
 
-test "a screen agrees with the model" (motion: Motion, first: Parity, gap: Few, steps: Steps) {
-  set_time_limit(120s)
-
-  var screen = Screen.new(Format { ..format, first_field: first }), font = digit_font()
-  var speed = Speed.per_second(3.1), ids = List<MessageId>(), fields = 0
-  lane = screen.add_lane(motion, area, speed, gap + 1)
-  var model = Model { motion, gap: gap + 1 }
-  for step in steps {
-    match step {
-      :add(pick, align, repeats) => {
-        lines = texts[pick].split('\n').map(line => Text(line))
-        if model.line.is_empty() { model.next_start = max(model.next_start, model.odometer) }
-        model.line.push(Message { id: ids.size, lines, align, repeats })
-        ids.push(screen.add(lane, font.prepare(texts[pick], align), repeats: repeats))
-      }
-      :withdraw(id) => if id < ids.size {
-        screen.withdraw(ids[id])
-        if model.line.first()?.id == id { model.next_start = max(model.next_start, model.odometer) }
-        model.line.retain(message => message.id != id)
-      }
-      :set_speed(is_per_field, units) => {
-        pace = Thousandths.units(units)
-        speed = if is_per_field { :per_field(pace) } else { :per_second(pace) }
-        screen.set_speed(lane, speed)
-      }
-      :skip(count) => {
-        screen.skip_fields(u32(count))
-        for _ in 0..count { model.pass_field(speed) }
-        fields += count
-      }
-      :draw(count) => for _ in 0..=count {
-        model.pass_field(speed)
-        expect_field(edit screen, model, if fields % 2 == 0 { first } else { other(first) })
-        fields += 1
-      }
+fn take_step(edit show: Twins, step: Step, texts: [Text]) {
+  match step {
+    :add(lane, pick, align, color, repeats) => {
+      show.add(lane % show.lanes.size, texts[pick], align, color, repeats)
     }
-
-    expect screen.fields_elapsed == fields
-    for id, message in ids {
-      expect screen.status(message) == model.status(id)
-      expect model.position(id) == screen.position(message).map(position => {
-        position.pixels * unit + position.numerator * unit / position.denominator
-      })
+    :withdraw(id) => if id < show.messages.size { show.withdraw(id) }
+    :set_speed(lane, is_per_field, units) => {
+      pace = Thousandths.units(units)
+      speed: Speed = if is_per_field { :per_field(pace) } else { :per_second(pace) }
+      show.set_speed(lane % show.lanes.size, speed)
     }
+    :skip(count) => show.skip_fields(count)
+    :draw(count) => for _ in 0..=count { show.draw_field() }
   }
 }
 
-fn other(parity: Parity) -> Parity {
-  if parity is :top { :bottom } else { :top }
+// Each character is a single pixel, whose ink goes by its digit.
+const numbers: List<Text> = ["9", "0190", "00\n59", "", "307\n060\n902", "9\n0"]
+
+fn digits() -> Map<Char, Glyph> {
+  Map.of("0123456789".bytes, digit => {
+    (Char(digit), Glyph { width: 1, height: 1, coverage: [(digit - '0') * 28], advance: 1 })
+  })
 }
 
-fn expect_field(edit screen: Screen, model: Model, parity: Parity) {
-  other_before = copy screen.field(other(parity)).pixels
-  expect screen.draw_field() == parity
-  expect screen.field(other(parity)).pixels == other_before
+test "one lane agrees with the model" (motion: Motion, first: Parity, gap: Few, steps: Steps) {
+  set_time_limit(120s)
 
-  // White over solid black gives a gray that equals the coverage.
-  black: u32 = 0xff00_0000
-  var frame = List.filled(81, black)
-  screen.field(parity).mix_over(edit frame)
-  expect frame == List.filled_by(81, at => {
-    (x, y) = (at % 9, at / 9)
-    is_own_row = (y % 2 == 0) == (parity is :top)
-    if is_own_row { black + u32(model.coverage(x, y)) * 0x01_0101 } else { black }
-  })
+  var show = Twins.new(Format { width: 9, height: 9, rate, first_field: first }, 1, digits())
+  show.add_lane(motion, Area { left: 1, top: 2, width: 7, height: 6 }, :per_second(3.1), gap + 1)
+  for step in steps { take_step(edit show, step, numbers) }
+}
+
+// "o" has a hole, "f" and "j" hang over their neighbors, and "_" is one row high.
+const words: List<Text> = ["o", " jo", "off_", "f\nojo", "\n_ j", "of_jo foo_off jo_"]
+
+fn letters() -> Map<Char, Glyph> {
+  ring: List<u8> = [90, 255, 70, 255, 0, 240, 60, 230, 1]
+  hook: List<u8> = [0, 0, 180, 255, 0, 255, 30, 0, 200, 255, 210, 0, 0, 250, 0, 0]
+  tail: List<u8> = [0, 0, 255, 0, 9, 255, 220, 250, 40]
+  Map.of_pairs([
+    ('o', Glyph { width: 3, height: 3, coverage: ring, advance: 4, top: 1 }),
+    ('f', Glyph { width: 4, height: 4, coverage: hook, advance: 2 }),
+    ('j', Glyph { width: 3, height: 3, coverage: tail, advance: 2, left: -2, top: 2 }),
+    ('_', Glyph { width: 3, height: 1, coverage: [255, 255, 255], advance: 4, left: 1, top: 4 }),
+    (' ', Glyph { width: 0, height: 0, coverage: [], advance: 3 }),
+  ])
+}
+
+// These overlap, start on odd and even rows, and between them touch every edge of the screen.
+const areas: List<Area> = [
+  Area { left: 0, top: 3, width: 45, height: 12 },
+  Area { left: 5, top: 0, width: 17, height: 19 },
+  Area { left: 14, top: 6, width: 30, height: 13 },
+]
+
+// Each lane starts with its own speed and gap, and a message in its own see-through color.
+fn busy_show(motions: [Motion; 3], first: Parity) -> Twins {
+  var show = Twins.new(Format { width: 45, height: 19, rate, first_field: first }, 5, letters())
+  for lane, motion in motions {
+    show.add_lane(motion, areas[lane], :per_field(Thousandths.units(2300 - 550 * lane)), lane + 1)
+    color = Color { red: u8(250 - 100 * lane), green: 128, blue: u8(90 * lane), alpha: 200 }
+    show.add(lane, words[lane], :center, color, true)
+  }
+
+  show.skip_fields(12)
+  show
+}
+
+test "three lanes agree with the model" (motions: [Motion; 3], first: Parity, steps: Steps) {
+  set_time_limit(120s)
+
+  var show = busy_show(motions, first)
+  for step in steps + [:draw(1)] { take_step(edit show, step, words) }
+}
+
+test "each call reaches the lane that it names, and no other" {
+  lane = each(0..3)
+  var show = busy_show([:crawl, :roll, :crawl], :top)
+  faint = Color { red: 10, green: 255, blue: 99, alpha: 77 }
+  for step in [
+    Step.set_speed(lane, true, 4125),
+    :add(lane, 3, :right, faint, false),
+    :withdraw(lane),
+  ] {
+    take_step(edit show, step, words)
+    take_step(edit show, :draw(2), words)
+  }
+
+  expect show.screen.status(show.messages[3]) == :visible
 }
