@@ -6,7 +6,9 @@ import crawl { Font, Glyph }
 const sheet: [u8] = embed "letters.txt"
 
 // Each dot becomes a square of `scale` pixels.
-pub fn block_font(scale: u16) -> Font {
+pub fn block_font(scale: u16) -> Font { Font.new(11 * scale, block_glyphs(scale)) }
+
+pub fn block_glyphs(scale: u16) -> Map<Char, Glyph> {
   (width, height) = (5 * scale, 7 * scale)
   var glyphs = Map<Char, Glyph>()
   for line in sheet.trim_end().split('\n') {
@@ -18,5 +20,5 @@ pub fn block_font(scale: u16) -> Font {
     glyphs[Char(line[0])] = Glyph { width, height, coverage, advance: 6 * scale, top: 2 * scale }
   }
 
-  Font.new(11 * scale, glyphs)
+  glyphs
 }

@@ -1,6 +1,7 @@
 // Measures the fields as a viewer sees them, with no knowledge of how they're filtered.
 
 import crawl { Area, Field, FieldRate, Font, Format, Glyph, Motion, Screen, Thousandths }
+import ./viewer
 
 const format = Format { width: 40, height: 40, rate: FieldRate { fields: 50 } }
 
@@ -52,4 +53,20 @@ test "a dot keeps its brightness and moves evenly" (motion: Motion, is_odd: Bool
 // At an odd number of rows a field, a roll shows the same half of its rows in every field.
 test "a dot is steady at whole and half speeds too" {
   expect_steady_dot(each(Motion.all), each(0, 1), each(500, 1000, 1500, 2000, 3000))
+}
+
+// Four rows of four pixels, which aren't all blank.
+type Shape = [u8; 16] where it.any(ink => ink > 0)
+
+test "any shape is steady for its whole trip" (shape: Shape, motion: Motion, pace: Pace) {
+  letter = Glyph { width: 4, height: 4, coverage: copy shape[..], advance: 4 }
+  speed = crawl.Speed.per_field(Thousandths.units(pace))
+  sightings = viewer.watch(format, motion, each(0, 1), speed, [letter, letter])
+  expect sightings.size >= 10
+  for seen in sightings {
+    // It's on at most 16 of a field's pixels. Each is rounded twice, by up to a half, and is less
+    // than 5 pixels from the center.
+    expect (seen.ink - seen.ink_due).abs() <= 16.0
+    expect seen.moment <= 16.0 * 5.0
+  }
 }
