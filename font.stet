@@ -56,6 +56,9 @@ pub type Font {
   // How many calls of `prepare` had to draw their strip, and couldn't reuse one.
   pub readonly strips_drawn: Int = 0,
 }
+  claim every _, glyph in @glyphs {
+    glyph.coverage.size == glyph.width * glyph.height and glyph.top + glyph.height <= @line_height
+  }
 
 // Roughly what a cached strip takes besides its pixels and its text.
 const entry_overhead = 256
@@ -99,17 +102,13 @@ fn Font.draw(self, text: Str, align: Align) -> Strip fails TextError {
   var width = 0
   for line in lines { width = max(width, line.width) }
 
-  height = lines.size * @line_height
+  height = Size.of(i128(lines.size) * @line_height) else fail :too_large
   if strip_bytes(width, height) > @limits.strip_bytes { fail :too_large }
 
   var sketch = Sketch.new(width, height)
   for index, line in lines {
-    var pen = align.offset(width - line.width) + line.overhang
-    for char in line.text.chars {
-      glyph = @glyph(char)
-      glyph.stamp(edit sketch, pen, index * @line_height)
-      pen += glyph.advance
-    }
+    start = align.offset(width - line.width) + line.overhang
+    @write(edit sketch, line.text, start, index * @line_height)
   }
 
   sketch.soften(align)
@@ -121,24 +120,70 @@ type Line { text: Str, width: Size, overhang: Size }
 fn Font.measure(self, text: Str) -> Line fails TextError {
   from text
 
-  var pen = 0, left = 0, right = 0
+  claim if succeeds {
+    result.text == text and @is_inside(text, result.overhang, result.width)
+  }
+
+  var pen: Size = 0, left = 0, right = 0
   for char in text.chars {
+    invariant min(left, pen + @leftmost(utf8_chars(_rest))) == min(0, @leftmost(utf8_chars(text)))
+    invariant max(right, pen + @rightmost(utf8_chars(_rest)))
+      == max(0, @rightmost(utf8_chars(text)))
+
     glyph = @glyph(char)
     left = min(left, pen + glyph.left)
     right = max(right, pen + glyph.left + glyph.width)
-    pen += glyph.advance
+    pen = Size.of(pen + glyph.advance) else fail :too_large
   }
 
-  Line { text, width: max(right, pen) - left, overhang: -left }
+  width = Size.of(max(right, pen) - left) else fail :too_large
+  Line { text, width, overhang: -left }
 }
 
 fn Font.glyph(self, char: Char) -> read Glyph fails TextError {
   @glyphs.get(char) else fail :no_glyph(char)
 }
 
+fn Font.write(self, edit sketch: Sketch, text: Str, start: Size, top: Size) fails TextError {
+  proved require @is_inside(text, start, sketch.width), top + @line_height <= sketch.height
+
+  var pen = start
+  for char in text.chars {
+    invariant @is_inside(_rest, pen, sketch.width)
+
+    glyph = @glyph(char)
+    glyph.stamp(edit sketch, pen, top)
+    pen += glyph.advance
+  }
+}
+
 fn Glyph.stamp(self, edit sketch: Sketch, pen_x: Size, pen_y: Size) {
+  require @coverage.size == @width * @height
+  require 0 <= pen_x + @left <= sketch.width - @width, pen_y + @top + @height <= sketch.height
+
   width = Int(@width)
   for y in 0..Int(@height) {
     sketch.add_ink(pen_x + @left, pen_y + @top + y, @coverage[y * width..(y + 1) * width])
   }
+}
+
+// If the pen starts at column `pen`, both it and the text's ink stay between 0 and `width`.
+spec fn Font.is_inside(self, text: Str, pen: Int, width: Int) -> Bool {
+  0 <= pen + @leftmost(utf8_chars(text)) and pen + @rightmost(utf8_chars(text)) <= width
+}
+
+spec fn Font.leftmost(self, chars: [Int]) -> Int {
+  glyph = @first_glyph(chars) else return 0
+  min(Int(glyph.left), glyph.advance + @leftmost(chars[1..]))
+}
+
+spec fn Font.rightmost(self, chars: [Int]) -> Int {
+  claim result >= 0
+
+  glyph = @first_glyph(chars) else return 0
+  max(Int(glyph.left) + glyph.width, glyph.advance + @rightmost(chars[1..]))
+}
+
+spec fn Font.first_glyph(self, chars: [Int]) -> Glyph? {
+  @glyphs.get(try Char.of(try u32.of(try chars.first())))
 }

@@ -25,7 +25,8 @@ pub type Strip {
   coverage: List<u8>,
   // The columns that have ink, for each row of `coverage`.
   inked: List<Span>,
-}
+} where height >= 2 and coverage.size == (width + 2) * (height + 2) and inked.size == height + 2
+  claim every span in @inked { 0 <= span.start <= span.end <= @width }
 
 // Returns the memory that a strip takes, for text of this size.
 internal fn strip_bytes(text_width: Size, text_height: Size) -> i128 {
@@ -43,15 +44,25 @@ internal fn Strip.run(self, y: Int, columns: Span) -> [u8] {
   @coverage[origin + columns.start..origin + columns.end]
 }
 
-internal fn Strip.inked_columns(self, y: Int) -> Span { @inked[y + 1] }
+internal fn Strip.inked_columns(self, y: Int) -> Span {
+  require -1 <= y <= @height
+
+  claim 0 <= result.start <= result.end <= @width
+
+  @inked[y + 1]
+}
 
 // Returns how many rows at the top have no ink.
 internal fn Strip.blank_rows(self) -> Int {
-  @inked[1..].find_where(span => not span.is_empty()) else @height
+  claim 0 <= result <= @height
+
+  @inked[1..=@height].find_where(span => not span.is_empty()) else @height
 }
 
 // Returns how many columns at the left have no ink.
 internal fn Strip.blank_columns(self) -> Int {
+  claim 0 <= result <= @width
+
   var blank = @width
   for span in @inked {
     if not span.is_empty() { blank = min(blank, span.start) }
@@ -61,9 +72,12 @@ internal fn Strip.blank_columns(self) -> Int {
 }
 
 // Sharp text that's on its way to being a strip, and is already laid out as one.
-internal type Sketch { width: Size, height: Size, coverage: List<u8> }
+internal type Sketch { pub readonly width: Size, pub readonly height: Size, coverage: List<u8> }
+  where coverage.size == (width + 2) * (height + 4)
 
 internal fn Sketch.new(width: Size, height: Size) -> Sketch {
+  require (width + 2) * (height + 4) <= Int.max_value()
+
   Sketch { width, height, coverage: List.filled((width + 2) * (height + 4), u8(0)) }
 }
 
@@ -83,6 +97,8 @@ internal fn Sketch.soften(take self, align: Align) -> Strip {
   // Rows are softened in place, so these keep the sharp rows that are still needed.
   var above = List.filled(stride, u8(0)), sharp = List.filled(stride, u8(0))
   for y in 1..@height + 3 {
+    invariant inked.size == y and above.size == stride and sharp.size == stride
+
     start = y * stride
     end = start + stride
     sharp.copy_from(coverage[start..end])
