@@ -3,35 +3,37 @@
 // Messages wait in line outside the lane, and cross it one behind another, as on a conveyor belt. A
 // message's position is how far its front has travelled past the edge where it enters.
 
-import ./motion { Ticks }
+import ./motion { Length, Ticks }
 
 pub data Message<T: Owned + Copy> {
   id: Int,
-  length: Ticks,
+  length: Length,
   // The blank stretch at its front. Nobody can see the message until it has travelled further.
-  lead: Ticks,
+  lead: Length,
   repeats: Bool,
   content: T,
-} where 0 <= lead <= length
+} where lead <= length
 
 // One crossing of the lane. A message that repeats can be on several at once.
 pub data Trip<T: Owned + Copy> { message: Message<T>, travelled: Ticks }
 
 pub type Belt<T: Owned + Copy> {
-  length: Ticks,
-  gap: Ticks,
+  pub readonly length: Length,
+  pub readonly gap: Length,
   // The visible messages, oldest first.
   pub readonly trips: List<Trip<T>>,
-  waiting: Deque<Message<T>>,
+  pub readonly waiting: Deque<Message<T>>,
   // The position of the first message that's waiting, or of the next one to be added. It's negative
   // until the one before has left enough room.
   next_position: Ticks,
 } where length > 0 and gap > 0
   claim @keeps_gaps()
+  claim every trip in @trips { @shows(trip.message, trip.travelled) }
   // No ink of a waiting message has passed the edge.
   claim @next_position <= if @waiting.first() is some(next) { next.lead } else { 0 }
+  claim @next_position >= -(1 << 101)
 
-pub fn Belt.new(length: Ticks, gap: Ticks) -> Belt<T> {
+pub fn Belt.new(length: Length, gap: Length) -> Belt<T> {
   require length > 0, gap > 0
 
   Belt { length, gap, trips: [], waiting: Deque(), next_position: 0 }
@@ -51,14 +53,15 @@ pub fn Belt.is_waiting(self, id: Int) -> Bool { @waiting.any(message => message.
 // Returns the position of a visible message, on its oldest trip.
 pub fn Belt.position(self, id: Int) -> Ticks? {
   claim (result is not none) == any trip in @trips { trip.message.id == id }
+  claim if result is some(position) {
+    any trip in @trips { trip.message.id == id and trip.travelled == position }
+  }
 
   @trips.first_where(trip => trip.message.id == id)?.travelled
 }
 
 // Moves everything along. The cost depends on how many trips start, and not on the distance.
-pub fn Belt.advance(edit self, distance: Ticks) {
-  require distance >= 0
-
+pub fn Belt.advance(edit self, distance: Length) {
   claim @has_moved(old self, distance)
   claim every trip in @trips { (old self).leads_to(trip, distance) }
   claim every id: Int {
@@ -67,6 +70,10 @@ pub fn Belt.advance(edit self, distance: Ticks) {
 
   claim every id: Int {
     if @is_waiting(id) { (old self).is_waiting(id) }
+  }
+
+  claim every message: Message<T> {
+    if @carries(message) { (old self).carries(message) }
   }
 
   length = @length
@@ -80,6 +87,11 @@ pub fn Belt.advance(edit self, distance: Ticks) {
 
     // Starting a trip leaves the others as they are.
     invariant @keeps_gaps() and @has_moved(old self, distance)
+
+    invariant @next_position >= -(1 << 101)
+    invariant every each in @trips { @shows(each.message, each.travelled) }
+    invariant every each in @trips { (old self).carries(each.message) }
+    invariant every each in @waiting { (old self).carries(each) }
 
     // The first invariant limits how far in a new trip can start.
     invariant every each in @trips { (old self).leads_to(each, distance) }
@@ -98,7 +110,7 @@ pub fn Belt.advance(edit self, distance: Ticks) {
   if @waiting.is_empty() { @next_position = min(@next_position, 0) }
 }
 
-fn Trip.has_crossed(self, lane_length: Ticks) -> Bool {
+fn Trip.has_crossed(self, lane_length: Length) -> Bool {
   @travelled >= lane_length + @message.length
 }
 
@@ -112,6 +124,16 @@ pub fn Belt.withdraw(edit self, id: Int) {
   // Its blank front may have passed the edge already, and the next message mustn't inherit that.
   if @waiting.first() is some(next) and next.id == id { @next_position = min(@next_position, 0) }
   @waiting.retain(message => message.id != id)
+}
+
+// At that position, the message's ink has passed the edge and its tail hasn't left the lane.
+pub spec fn Belt.shows(self, message: Message<T>, position: Int) -> Bool {
+  message.lead < position < @length + message.length
+}
+
+pub spec fn Belt.carries(self, message: Message<T>) -> Bool {
+  (any each in @waiting { identical(each, message) })
+    or any trip in @trips { identical(trip.message, message) }
 }
 
 pub spec fn Belt.holds(self, id: Int) -> Bool {

@@ -6,6 +6,9 @@
 
 pub module
 
+// A panic takes the graphics off the air, so each index and sum in the package has to be proved.
+must only panic explicitly
+
 import ./field
 import ./font
 import ./lane { Lane, Look }
@@ -76,7 +79,10 @@ pub type Screen {
   messages_added: Int = 0,
 }
   claim @top.parity == :top and @bottom.parity == :bottom
+  claim @top.width == @format.width and @top.frame_height == @format.height
+  claim @bottom.width == @format.width and @bottom.frame_height == @format.height
   claim every each in @lanes { each.rate == @format.rate }
+  claim every each in @lanes { each.area.is_within(@format.width, @format.height) }
   claim every each in @lanes {
     every serial: Int {
       if each.belt.holds(serial) { serial < @messages_added }
@@ -106,12 +112,14 @@ pub fn Screen.add_lane(
 ) -> LaneId fails OffScreen {
   claim @has_same_trips(old self)
 
-  if area.left + area.width > @format.width or area.top + area.height > @format.height {
-    fail OffScreen {}
-  }
+  if not area.is_within(@format.width, @format.height) { fail OffScreen {} }
 
   @lanes.push(Lane.new(direction, area, @format.rate, speed, gap))
   LaneId { index: @lanes.size - 1 }
+}
+
+fn Screen.lane(self, index: Size) -> edit Lane {
+  @lanes.get(index) else panic("an id is only used with the screen that it came from")
 }
 
 // Puts a message at the back of a lane's line. One that repeats rejoins the line each time that it
@@ -128,7 +136,7 @@ pub fn Screen.add(
 
   serial = @messages_added
   prove if to.index < @lanes.size { not @lanes[to.index].belt.holds(serial) }
-  @lanes[to.index].add(serial, Look { strip: text, color: color.pixel() }, repeats)
+  @lane(to.index).add(serial, Look { strip: text, color: color.pixel() }, repeats)
   @messages_added += 1
   MessageId { lane: to.index, serial }
 }
@@ -140,7 +148,7 @@ pub type Status = waiting | visible | gone
 pub fn Screen.status(self, message: MessageId) -> Status {
   claim if @is_gone(message) { result == :gone }
 
-  belt = @lanes[message.lane].belt
+  belt = @lane(message.lane).belt
   if belt.position(message.serial) is not none { return :visible }
   if belt.is_waiting(message.serial) { :waiting } else { :gone }
 }
@@ -148,7 +156,7 @@ pub fn Screen.status(self, message: MessageId) -> Status {
 // Returns how far a visible message's front has travelled from the edge where it entered. If it
 // repeats, that's for the oldest copy on the screen.
 pub fn Screen.position(self, message: MessageId) -> Distance? {
-  @format.rate.distance(try @lanes[message.lane].belt.position(message.serial))
+  @lane(message.lane).position(message.serial)
 }
 
 // A message that's visible finishes its trip, and doesn't repeat. One that's waiting never appears.
@@ -156,23 +164,28 @@ pub fn Screen.withdraw(edit self, message: MessageId) {
   claim @has_same_trips(old self) and @status(message) != :waiting
   claim if (old self).status(message) == :waiting { @is_gone(message) }
 
-  @lanes[message.lane].belt.withdraw(message.serial)
+  @lane(message.lane).withdraw(message.serial)
 }
 
 // The lane carries on from exactly where it is. A speed of 0 holds it still.
 pub fn Screen.set_speed(edit self, of: LaneId, speed: Speed) {
   claim @has_same_trips(old self)
 
-  @lanes[of.index].speed = speed
+  @lane(of.index).speed = speed
 }
 
 // Lets fields go by without drawing them, as when the caller has fallen behind the screen.
 pub fn Screen.skip_fields(edit self, count: u32) {
+  claim never panics except [ran_out_of_fields]
+  claim terminates
   claim @has_moved(old self, count)
 
+  @fields_elapsed = Size.of(@fields_elapsed + count) else ran_out_of_fields()
   for edit each in @lanes { each.advance(count) }
-  @fields_elapsed += count
 }
+
+// At 60 fields a second, that takes 38 million years.
+fn ran_out_of_fields() -> never { panic("a screen can't count more than 2^56 fields") }
 
 pub fn Screen.next_parity(self) -> Parity {
   if (@fields_elapsed + @format.first_field.first_row) % 2 == 0 { :top } else { :bottom }
@@ -180,6 +193,8 @@ pub fn Screen.next_parity(self) -> Parity {
 
 // Moves everything on by one field's time, draws that field, and says which of the two it was.
 pub fn Screen.draw_field(edit self) -> Parity {
+  claim never panics except [ran_out_of_fields]
+  claim terminates
   claim @has_moved(old self, 1)
   claim result == (old self).next_parity() and @next_parity() != result
   claim if result is :top { identical(@bottom, old @bottom) } else { identical(@top, old @top) }

@@ -147,3 +147,19 @@ test "each refusal says what's wrong" {
   expect "{FontError.wrong_coverage_size('g')}".contains("width by height")
   expect "{TextError.too_large}".contains("strip_bytes")
 }
+
+test "a screen of one pixel, and text with no width or no height, can be drawn" {
+  var screen = Screen.new(Format { ..small, width: 1, height: 1 }), flat = Font.new(0, Map())
+  credits = screen.add_lane(:roll, Area { ..whole, width: 1, height: 1 }, :per_field(0.5), gap: 1)
+  for text in [prepared("."), prepared(""), flat.prepare("")] {
+    _ = screen.add(credits, text, repeats: true)
+  }
+
+  // The three strips and their gaps take 22 fields. The bottom field has no rows.
+  for _ in 0..2 {
+    for key in [25, 75, 75, 25, 0, 0, 0, 0, 0, 0, 0] {
+      expect keys(screen.next_field()) == [[u32(key)]]
+      expect screen.next_field().pixels.is_empty()
+    }
+  }
+}

@@ -2,13 +2,17 @@
 
 import ./belt { Belt, Message, Trip }
 import ./field { Dimension, Field, Motion, Placement }
-import ./motion { FieldRate, Speed, Ticks }
+import ./motion { Distance, FieldRate, Speed, Ticks, farthest }
 import ./pixels { Pixel }
 import ./span { Span }
 import ./strip { Strip }
 
 // A rectangle, in the columns and rows of a whole frame.
 pub data Area { left: u16, top: u16, width: Dimension, height: Dimension }
+
+internal fn Area.is_within(self, width: Int, height: Int) -> Bool {
+  @left + @width <= width and @top + @height <= height
+}
 
 // A strip is taller than its crawl, or wider than its roll, so part of it would be cut off.
 pub data DoesNotFit { needed: Int, available: Int }
@@ -22,12 +26,15 @@ DoesNotFit is Shown {
 internal data Look { strip: Frozen<Strip>, color: Pixel }
 
 internal type Lane {
-  motion: Motion,
-  area: Area,
+  pub readonly motion: Motion,
+  pub readonly area: Area,
   pub readonly rate: FieldRate,
   pub speed: Speed,
-  pub belt: Belt<Look>,
+  pub readonly belt: Belt<Look>,
 }
+  claim @belt.length == @rate.ticks(if @motion is :crawl { @area.width } else { @area.height })
+  claim every message in @belt.waiting { is_measured(message, @motion, @area, @rate) }
+  claim every trip in @belt.trips { is_measured(trip.message, @motion, @area, @rate) }
 
 internal fn Lane.new(
   motion: Motion,
@@ -62,11 +69,20 @@ internal fn Lane.add(edit self, id: Int, take look: Look, repeats: Bool) fails D
   })
 }
 
+internal fn Lane.position(self, id: Int) -> Distance? {
+  prove every trip in @belt.trips { 0 <= trip.travelled <= @rate.ticks(farthest) }
+  @rate.distance(try @belt.position(id))
+}
+
+internal fn Lane.withdraw(edit self, id: Int) { @belt.withdraw(id) }
+
 internal fn Lane.advance(edit self, fields: u32) {
   @belt.advance(@rate.ticks_per_field(@speed) * fields)
 }
 
 internal fn Lane.draw(self, edit field: Field) {
+  require @area.is_within(field.width, field.frame_height)
+
   columns = Span { start: @area.left, end: Int(@area.left) + @area.width }
   rows = Span { start: @area.top, end: Int(@area.top) + @area.height }
   for trip in @belt.trips {
@@ -76,6 +92,8 @@ internal fn Lane.draw(self, edit field: Field) {
 }
 
 fn Lane.placement(self, strip: Strip, travelled: Ticks) -> Placement {
+  require 0 <= travelled <= @rate.ticks(farthest), @motion is :crawl or strip.width <= @area.width
+
   subpixels = @rate.subpixels(travelled)
   (x, y) = match @motion {
     :crawl => (@area.width - subpixels / 256, (@area.height - strip.height) / 2)
@@ -83,4 +101,14 @@ fn Lane.placement(self, strip: Strip, travelled: Ticks) -> Placement {
   }
 
   Placement { left: @area.left + x, top: @area.top + y, motion: @motion, phase: subpixels % 256 }
+}
+
+// A message is as long as its strip, its lead is the strip's blank front, and it fits across the
+// lane.
+spec fn is_measured(message: Message<Look>, motion: Motion, area: Area, rate: FieldRate) -> Bool {
+  strip = message.content.strip
+  match motion {
+    :crawl => message.length == rate.ticks(strip.width) and strip.height <= area.height
+    :roll => message.length == rate.ticks(strip.height) and strip.width <= area.width
+  }
 }

@@ -17,9 +17,13 @@ pub data FieldRate { fields: RateTerm, seconds: RateTerm = 1 }
 
 pub type Ticks = i128
 
+// This has room for any strip, and for the longest skip at the highest speed. A few of them add up
+// without overflow.
+pub type Length = Ticks where 0 <= it <= 1 << 100
+
 internal fn FieldRate.ticks_per_pixel(self) -> Ticks { i128(@fields) * 1000 }
 
-internal fn FieldRate.ticks(self, pixels: Size) -> Ticks { @ticks_per_pixel() * pixels }
+internal fn FieldRate.ticks(self, pixels: Size) -> Length { @ticks_per_pixel() * pixels }
 
 // Returns how far text moves from one field to the next.
 internal fn FieldRate.ticks_per_field(self, speed: Speed) -> Ticks {
@@ -35,11 +39,14 @@ internal fn FieldRate.ticks_per_field(self, speed: Speed) -> Ticks {
   }
 }
 
+// No trip is this many pixels long, since a strip has to fit in a List.
+internal const farthest = 1 << 49
+
 // An exact distance of `pixels` and `numerator / denominator` more, in its lowest terms.
 pub data Distance { pixels: Int, numerator: Int, denominator: Int }
 
 internal fn FieldRate.distance(self, ticks: Ticks) -> Distance {
-  require ticks >= 0
+  require 0 <= ticks <= @ticks(farthest)
 
   unit = Int(@ticks_per_pixel())
   rest = Int(ticks % unit)
@@ -50,7 +57,7 @@ internal fn FieldRate.distance(self, ticks: Ticks) -> Distance {
 // Returns a distance in 256ths of a pixel, rounded down. That's only for drawing: it's worked out
 // afresh for each field, and never added up.
 internal fn FieldRate.subpixels(self, ticks: Ticks) -> Int {
-  require ticks >= 0
+  require 0 <= ticks <= @ticks(farthest)
 
   Int(ticks * 256 / @ticks_per_pixel())
 }

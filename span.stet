@@ -5,7 +5,11 @@ pub const empty_span = Span { start: 0, end: 0 }
 
 pub fn Span.is_empty(self) -> Bool { @start >= @end }
 
-pub inline fn Span.shifted(self, by: Int) -> Span { Span { start: @start + by, end: @end + by } }
+pub fn Span.shifted(self, by: Int) -> Span {
+  require Int.of(@start + by) is not none, Int.of(@end + by) is not none
+
+  Span { start: @start + by, end: @end + by }
+}
 
 pub fn Span.overlap(self, other: Span) -> Span {
   Span { start: max(@start, other.start), end: min(@end, other.end) }

@@ -26,6 +26,7 @@ pub type Strip {
   // The columns that have ink, for each row of `coverage`.
   inked: List<Span>,
 } where height >= 2 and coverage.size == (width + 2) * (height + 2) and inked.size == height + 2
+  claim @width <= 1 << 48 and @height <= 1 << 48
   claim every span in @inked { 0 <= span.start <= span.end <= @width }
 
 // Returns the memory that a strip takes, for text of this size.
