@@ -48,13 +48,21 @@ pub fn Belt.add(edit self, take message: Message<T>) {
   @waiting.push_back(message)
 }
 
-pub fn Belt.is_waiting(self, id: Int) -> Bool { @waiting.any(message => message.id == id) }
+pub fn Belt.is_waiting(self, id: Int) -> Bool {
+  claim result == any message in @waiting { message.id == id }
+
+  @waiting.any(message => message.id == id)
+}
 
 // Returns the position of a visible message, on its oldest trip.
 pub fn Belt.position(self, id: Int) -> Ticks? {
-  claim (result is not none) == any trip in @trips { trip.message.id == id }
+  claim (result is not none) == @is_visible(id)
   claim if result is some(position) {
     any trip in @trips { trip.message.id == id and trip.travelled == position }
+  }
+
+  claim every trip in @trips {
+    if trip.message.id == id { result is some(position) and position >= trip.travelled }
   }
 
   @trips.first_where(trip => trip.message.id == id)?.travelled
@@ -136,9 +144,16 @@ pub spec fn Belt.carries(self, message: Message<T>) -> Bool {
     or any trip in @trips { identical(trip.message, message) }
 }
 
-pub spec fn Belt.holds(self, id: Int) -> Bool {
-  @is_waiting(id) or any trip in @trips { trip.message.id == id }
+// It has no messages, and the next one starts from the edge.
+pub spec fn Belt.is_idle(self) -> Bool {
+  @trips.size == 0 and @waiting.size == 0 and @next_position == 0
 }
+
+pub spec fn Belt.is_visible(self, id: Int) -> Bool {
+  any trip in @trips { trip.message.id == id }
+}
+
+pub spec fn Belt.holds(self, id: Int) -> Bool { @is_waiting(id) or @is_visible(id) }
 
 // Each trip has gone exactly `distance` further, and is only over if that took its tail out of the
 // lane.

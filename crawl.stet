@@ -94,8 +94,19 @@ pub type Screen {
       if (old self).is_gone(message) { @is_gone(message) }
     }
   }
+  // A lane keeps its direction, its area and its gap, and only `set_speed` changes its speed.
+  claim every pub method {
+    @format == old @format
+      and @lanes.size >= old @lanes.size
+      and every i, earlier in old @lanes { @lanes[i].has_same_layout(earlier) }
+  }
+  claim every pub method except [set_speed] {
+    every i, earlier in old @lanes { @lanes.get(i)?.speed == earlier.speed }
+  }
 
 pub fn Screen.new(format: Format) -> Screen {
+  claim result.format == format and result.lanes.size == 0 and result.fields_elapsed == 0
+
   top = Field.new(:top, format.width, format.height)
   bottom = Field.new(:bottom, format.width, format.height)
   Screen { format, top, bottom }
@@ -111,6 +122,17 @@ pub fn Screen.add_lane(
   gap: Dimension = 32,
 ) -> LaneId fails OffScreen {
   claim @has_same_trips(old self)
+  claim fails == (area.left + area.width > @format.width or area.top + area.height > @format.height)
+  claim if fails {
+    identical(self, old self)
+  } else {
+    result.index == old @lanes.size
+      and @lanes.size == result.index + 1
+      and @changes_only(result.index, old self)
+      and @lanes[result.index].is_laid_out(direction, area, gap)
+      and @lanes[result.index].speed == speed
+      and @lanes[result.index].belt.is_idle()
+  }
 
   if not area.is_within(@format.width, @format.height) { fail OffScreen {} }
 
@@ -133,6 +155,19 @@ pub fn Screen.add(
 ) -> MessageId fails DoesNotFit {
   claim @has_same_trips(old self)
   claim if succeeds { @status(result) == :waiting }
+  claim (old @lanes).get(to.index) is some(target)
+    and succeeds == lane.fits(old text, target.motion, target.area)
+  claim if fails {
+    identical(self, old self)
+  } else {
+    result.lane == to.index
+      and @changes_only(to.index, old self)
+      and @lanes[to.index].belt.waiting.last() is some(added)
+      and added.id == result.serial
+      and added.repeats == repeats
+      and identical(added.content.strip, old text)
+      and added.content.color == color.pixel()
+  }
 
   serial = @messages_added
   prove if to.index < @lanes.size { not @lanes[to.index].belt.holds(serial) }
@@ -147,6 +182,9 @@ pub type Status = waiting | visible | gone
 
 pub fn Screen.status(self, message: MessageId) -> Status {
   claim if @is_gone(message) { result == :gone }
+  claim @lanes.get(message.lane) is some(its)
+    and (result is :visible) == its.belt.is_visible(message.serial)
+    and (result is :gone) != its.belt.holds(message.serial)
 
   belt = @lane(message.lane).belt
   if belt.position(message.serial) is not none { return :visible }
@@ -156,6 +194,8 @@ pub fn Screen.status(self, message: MessageId) -> Status {
 // Returns how far a visible message's front has travelled from the edge where it entered. If it
 // repeats, that's for the oldest copy on the screen.
 pub fn Screen.position(self, message: MessageId) -> Distance? {
+  claim @lanes.get(message.lane) is some(its) and its.is_position(message.serial, result)
+
   @lane(message.lane).position(message.serial)
 }
 
@@ -163,13 +203,17 @@ pub fn Screen.position(self, message: MessageId) -> Distance? {
 pub fn Screen.withdraw(edit self, message: MessageId) {
   claim @has_same_trips(old self) and @status(message) != :waiting
   claim if (old self).status(message) == :waiting { @is_gone(message) }
+  claim @changes_only(message.lane, old self)
 
   @lane(message.lane).withdraw(message.serial)
 }
 
 // The lane carries on from exactly where it is. A speed of 0 holds it still.
 pub fn Screen.set_speed(edit self, of: LaneId, speed: Speed) {
-  claim @has_same_trips(old self)
+  claim @has_same_trips(old self) and @changes_only(of.index, old self)
+  claim @lanes.get(of.index) is some(its)
+    and its.speed == speed
+    and identical(its.belt, (old @lanes)[of.index].belt)
 
   @lane(of.index).speed = speed
 }
@@ -188,6 +232,8 @@ pub fn Screen.skip_fields(edit self, count: u32) {
 fn ran_out_of_fields() -> never { panic("a screen can't count more than 2^56 fields") }
 
 pub fn Screen.next_parity(self) -> Parity {
+  claim (result == @format.first_field) == (@fields_elapsed % 2 == 0)
+
   if (@fields_elapsed + @format.first_field.first_row) % 2 == 0 { :top } else { :bottom }
 }
 
@@ -236,8 +282,15 @@ spec fn Screen.has_same_trips(self, before: Screen) -> Bool {
     and every i, earlier in before.lanes { identical(@lanes[i].belt.trips, earlier.belt.trips) }
 }
 
+spec fn Screen.changes_only(self, index: Int, before: Screen) -> Bool {
+  @lanes.size >= before.lanes.size
+    and every i, earlier in before.lanes { i == index or identical(@lanes[i], earlier) }
+}
+
 spec fn Screen.has_moved(self, before: Screen, fields: Int) -> Bool {
-  @lanes.size == before.lanes.size and every i, earlier in before.lanes {
-    @lanes[i].belt.has_moved(earlier.belt, @format.rate.ticks_per_field(earlier.speed) * fields)
-  }
+  @fields_elapsed == before.fields_elapsed + fields
+    and @lanes.size == before.lanes.size
+    and every i, earlier in before.lanes {
+      @lanes[i].belt.has_moved(earlier.belt, @format.rate.ticks_per_field(earlier.speed) * fields)
+    }
 }

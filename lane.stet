@@ -32,7 +32,7 @@ internal type Lane {
   pub speed: Speed,
   pub readonly belt: Belt<Look>,
 }
-  claim @belt.length == @rate.ticks(if @motion is :crawl { @area.width } else { @area.height })
+  claim @belt.length == along(@motion, @area.width, @area.height) * @rate.ticks_per_pixel()
   claim every message in @belt.waiting { is_measured(message, @motion, @area, @rate) }
   claim every trip in @belt.trips { is_measured(trip.message, @motion, @area, @rate) }
 
@@ -43,6 +43,9 @@ internal fn Lane.new(
   speed: Speed,
   gap: Dimension,
 ) -> Lane {
+  claim result.is_laid_out(motion, area, gap) and result.rate == rate and result.speed == speed
+  claim result.belt.is_idle()
+
   length = match motion {
     :crawl => area.width
     :roll => area.height
@@ -70,6 +73,8 @@ internal fn Lane.add(edit self, id: Int, take look: Look, repeats: Bool) fails D
 }
 
 internal fn Lane.position(self, id: Int) -> Distance? {
+  claim @is_position(id, result)
+
   prove every trip in @belt.trips { 0 <= trip.travelled <= @rate.ticks(farthest) }
   @rate.distance(try @belt.position(id))
 }
@@ -103,12 +108,36 @@ fn Lane.placement(self, strip: Strip, travelled: Ticks) -> Placement {
   Placement { left: @area.left + x, top: @area.top + y, motion: @motion, phase: subpixels % 256 }
 }
 
-// A message is as long as its strip, its lead is the strip's blank front, and it fits across the
-// lane.
+// The claims here and in crawl.stet are written in these terms.
+
+// Of a width and a height, returns the one that lies along the motion.
+internal spec fn along(motion: Motion, width: Int, height: Int) -> Int {
+  if motion is :crawl { width } else { height }
+}
+
+internal spec fn fits(strip: Strip, motion: Motion, area: Area) -> Bool {
+  if motion is :crawl { strip.height <= area.height } else { strip.width <= area.width }
+}
+
+// A message is as long as its strip, and its lead is the strip's blank front.
 spec fn is_measured(message: Message<Look>, motion: Motion, area: Area, rate: FieldRate) -> Bool {
   strip = message.content.strip
-  match motion {
-    :crawl => message.length == rate.ticks(strip.width) and strip.height <= area.height
-    :roll => message.length == rate.ticks(strip.height) and strip.width <= area.width
-  }
+  pixel = rate.ticks_per_pixel()
+  fits(strip, motion, area)
+    and message.length == along(motion, strip.width, strip.height) * pixel
+    and message.lead == along(motion, strip.blank_columns(), strip.blank_rows()) * pixel
+}
+
+internal spec fn Lane.is_laid_out(self, motion: Motion, area: Area, gap: Int) -> Bool {
+  @motion == motion and @area == area and @belt.gap == gap * @rate.ticks_per_pixel()
+}
+
+internal spec fn Lane.has_same_layout(self, before: Lane) -> Bool {
+  @motion == before.motion and @area == before.area and @belt.gap == before.belt.gap
+}
+
+// The answer is the belt's position for the message, in pixels and with no rounding.
+internal spec fn Lane.is_position(self, id: Int, answer: Distance?) -> Bool {
+  ticks = @belt.position(id) else return answer is none
+  answer is some(distance) and distance.equals(ticks, @rate.ticks_per_pixel())
 }

@@ -45,8 +45,16 @@ internal const farthest = 1 << 49
 // An exact distance of `pixels` and `numerator / denominator` more, in its lowest terms.
 pub data Distance { pixels: Int, numerator: Int, denominator: Int }
 
+// It's exactly `parts / per_pixel` pixels.
+internal spec fn Distance.equals(self, parts: Int, per_pixel: Int) -> Bool {
+  0 <= @numerator < @denominator
+    and (@pixels * @denominator + @numerator) * per_pixel == parts * @denominator
+}
+
 internal fn FieldRate.distance(self, ticks: Ticks) -> Distance {
   require 0 <= ticks <= @ticks(farthest)
+
+  claim result.equals(ticks, @ticks_per_pixel())
 
   unit = Int(@ticks_per_pixel())
   rest = Int(ticks % unit)
@@ -58,6 +66,8 @@ internal fn FieldRate.distance(self, ticks: Ticks) -> Distance {
 // afresh for each field, and never added up.
 internal fn FieldRate.subpixels(self, ticks: Ticks) -> Int {
   require 0 <= ticks <= @ticks(farthest)
+
+  claim result * @ticks_per_pixel() <= ticks * 256 < (result + 1) * @ticks_per_pixel()
 
   Int(ticks * 256 / @ticks_per_pixel())
 }
