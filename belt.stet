@@ -3,6 +3,8 @@
 // Messages wait in line outside the lane, and cross it one behind another, as on a conveyor belt. A
 // message's position is how far its front has travelled past the edge where it enters.
 
+part proofs/belt
+
 import ./motion { Length, Ticks }
 
 pub data Message<T: Owned + Copy> {
@@ -28,6 +30,7 @@ pub type Belt<T: Owned + Copy> {
   next_position: Ticks,
 } where length > 0 and gap > 0
   claim @keeps_gaps()
+  claim @has_no_stray_copies()
   claim every trip in @trips { @shows(trip.message, trip.travelled) }
   // No ink of a waiting message has passed the edge.
   claim @next_position <= if @waiting.first() is some(next) { next.lead } else { 0 }
@@ -40,11 +43,15 @@ pub fn Belt.new(length: Length, gap: Length) -> Belt<T> {
 }
 
 pub fn Belt.add(edit self, take message: Message<T>) {
+  proved require not @holds(message.id)
+
   claim identical(@trips, old @trips)
+  claim @has_one_more(old self) and identical(@waiting.last(), some(old message))
   claim every id: Int {
     @is_waiting(id) == ((old self).is_waiting(id) or id == (old message).id)
   }
 
+  proof joining_delays_nobody(@waiting.items(), message, @gap)
   @waiting.push_back(message)
 }
 
@@ -71,6 +78,7 @@ pub fn Belt.position(self, id: Int) -> Ticks? {
 // Moves everything along. The cost depends on how many trips start, and not on the distance.
 pub fn Belt.advance(edit self, distance: Length) {
   claim @has_moved(old self, distance)
+  claim @has_moved_line(old self, distance)
   claim every trip in @trips { (old self).leads_to(trip, distance) }
   claim every id: Int {
     if @holds(id) { (old self).holds(id) }
@@ -96,20 +104,28 @@ pub fn Belt.advance(edit self, distance: Length) {
     // Starting a trip leaves the others as they are.
     invariant @keeps_gaps() and @has_moved(old self, distance)
 
-    invariant @next_position >= -(1 << 101)
+    // The first invariant limits how far in a new trip can start.
+    invariant every each in @trips { (old self).leads_to(each, distance) }
+    invariant every each in @waiting { (old self).is_waiting(each.id) }
+
+    invariant @next_position >= -(1 << 101) and @has_no_stray_copies()
     invariant every each in @trips { @shows(each.message, each.travelled) }
     invariant every each in @trips { (old self).carries(each.message) }
     invariant every each in @waiting { (old self).carries(each) }
 
-    // The first invariant limits how far in a new trip can start.
-    invariant every each in @trips { (old self).leads_to(each, distance) }
-    invariant every each in @waiting { (old self).is_waiting(each.id) }
+    // Leaving the line doesn't change a message's position.
+    invariant every each in old @waiting {
+      position = (old self).place(each.id) + distance
+      (@is_in_line(each, position) or @has_entered(each, position))
+        and if each.repeats { @is_in_line(each, @place(each.id)) }
+    }
 
     decreases @next_position
 
     message = @waiting.pop_front() else panic("a message is waiting")
     trip = Trip { message, travelled: @next_position }
     @next_position -= message.length + @gap
+    proof joining_delays_nobody(@waiting.items(), message, @gap)
     if message.repeats { @waiting.push_back(message) }
     if not trip.has_crossed(length) { @trips.push(trip) }
   }
@@ -128,6 +144,10 @@ pub fn Belt.withdraw(edit self, id: Int) {
   claim every other: Int {
     @is_waiting(other) == ((old self).is_waiting(other) and other != id)
   }
+
+  claim @has_dropped(old self, id)
+
+  proof leaving_delays_nobody(@waiting.items(), id, @gap)
 
   // Its blank front may have passed the edge already, and the next message mustn't inherit that.
   if @waiting.first() is some(next) and next.id == id { @next_position = min(@next_position, 0) }
@@ -153,15 +173,94 @@ pub spec fn Belt.is_visible(self, id: Int) -> Bool {
   any trip in @trips { trip.message.id == id }
 }
 
-pub spec fn Belt.holds(self, id: Int) -> Bool { @is_waiting(id) or @is_visible(id) }
+pub spec fn Belt.holds(self, id: Int) -> Bool {
+  @is_visible(id) or any message in @waiting { message.id == id }
+}
 
 // Each trip has gone exactly `distance` further, and is only over if that took its tail out of the
 // lane.
 pub spec fn Belt.has_moved(self, before: Belt<T>, distance: Int) -> Bool {
-  every earlier in before.trips {
-    earlier.travelled + distance >= before.length + earlier.message.length
-      or any trip in @trips { trip.follows(earlier, distance) }
+  every earlier in before.trips { @has_entered(earlier.message, earlier.travelled + distance) }
+}
+
+// The position of a waiting message. It's behind the first in line by the length and the gap of
+// each one that's ahead of it.
+pub spec fn Belt.place(self, id: Int) -> Int {
+  @next_position - room_ahead(@waiting.items(), id, @gap)
+}
+
+spec fn room_ahead<T: Owned + Copy>(line: [Message<T>], id: Int, gap: Length) -> Int {
+  claim result >= 0
+
+  first = line.first() else return 0
+  if first.id == id { 0 } else { first.length + gap + room_ahead(line[1..], id, gap) }
+}
+
+// Each message that was waiting is exactly `distance` further along. It has started a trip if that
+// took its ink past the edge, and otherwise it's still waiting. One that repeats stays in line.
+pub spec fn Belt.has_moved_line(self, before: Belt<T>, distance: Int) -> Bool {
+  every message in before.waiting {
+    @is_at(message, before.place(message.id) + distance)
+      and if message.repeats { @is_in_line(message, @place(message.id)) }
   }
+}
+
+// One message has joined the back of the line, and the others are where they were.
+pub spec fn Belt.has_one_more(self, before: Belt<T>) -> Bool {
+  @waiting.size == before.waiting.size + 1
+    and identical(@waiting.items()[..before.waiting.size], before.waiting.items())
+    and every message in @waiting { @place(message.id) == before.place(message.id) }
+}
+
+// The rest of the line keeps its order, and none of it is further back.
+pub spec fn Belt.has_dropped(self, before: Belt<T>, id: Int) -> Bool {
+  identical(@waiting.items(), before.waiting.items().filter(message => message.id != id))
+    and every message in @waiting { @place(message.id) >= before.place(message.id) }
+}
+
+// Each waiting message is exactly the gap behind the tail of the one before, so they enter in turn.
+pub proof fn waits_its_turn<T: Owned + Copy>(belt: Belt<T>, turn: Size) {
+  require turn + 1 < belt.waiting.size
+
+  spec ahead = belt.waiting[turn]
+  claim belt.place(belt.waiting[turn + 1].id) == belt.place(ahead.id) - ahead.length - belt.gap
+
+  neighbors_are_a_gap_apart(belt.waiting.items(), turn, belt.gap)
+}
+
+pub spec fn Belt.is_at(self, message: Message<T>, position: Int) -> Bool {
+  if position <= message.lead {
+    @is_in_line(message, position)
+  } else {
+    @has_entered(message, position)
+  }
+}
+
+spec fn Belt.is_in_line(self, message: Message<T>, position: Int) -> Bool {
+  @place(message.id) == position and any each in @waiting { identical(each, message) }
+}
+
+// It's on a trip at that position, unless that's past the end of the lane.
+spec fn Belt.has_entered(self, message: Message<T>, position: Int) -> Bool {
+  if position >= @length + message.length { return message.repeats or not @holds(message.id) }
+  position > message.lead and any trip in @trips {
+    identical(trip.message, message) and trip.travelled == position
+  }
+}
+
+// A message is in line at most once, and only one that repeats can be in two places.
+spec fn Belt.has_no_stray_copies(self) -> Bool {
+  (every i, a in @waiting.items() {
+    every j, b in @waiting.items() { i == j or a.id != b.id }
+  })
+    and every i, trip in @trips {
+      (every each in @waiting { trip.message.can_be_beside(each) })
+        and every j, other in @trips { i == j or trip.message.can_be_beside(other.message) }
+    }
+}
+
+spec fn Message.can_be_beside(self, other: Message<T>) -> Bool {
+  @id != other.id or (@repeats and identical(self, other))
 }
 
 // A trip was under way already, or else its message was waiting and has slid in from the edge.

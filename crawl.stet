@@ -162,6 +162,7 @@ pub fn Screen.add(
   } else {
     result.lane == to.index
       and @changes_only(to.index, old self)
+      and @lanes[to.index].belt.has_one_more((old @lanes)[to.index].belt)
       and @lanes[to.index].belt.waiting.last() is some(added)
       and added.id == result.serial
       and added.repeats == repeats
@@ -204,6 +205,8 @@ pub fn Screen.withdraw(edit self, message: MessageId) {
   claim @has_same_trips(old self) and @status(message) != :waiting
   claim if (old self).status(message) == :waiting { @is_gone(message) }
   claim @changes_only(message.lane, old self)
+  claim @lanes.get(message.lane) is some(its)
+    and its.belt.has_dropped((old @lanes)[message.lane].belt, message.serial)
 
   @lane(message.lane).withdraw(message.serial)
 }
@@ -290,7 +293,5 @@ spec fn Screen.changes_only(self, index: Int, before: Screen) -> Bool {
 spec fn Screen.has_moved(self, before: Screen, fields: Int) -> Bool {
   @fields_elapsed == before.fields_elapsed + fields
     and @lanes.size == before.lanes.size
-    and every i, earlier in before.lanes {
-      @lanes[i].belt.has_moved(earlier.belt, @format.rate.ticks_per_field(earlier.speed) * fields)
-    }
+    and every i, earlier in before.lanes { @lanes[i].has_moved(earlier, fields) }
 }

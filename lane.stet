@@ -56,6 +56,8 @@ internal fn Lane.new(
 }
 
 internal fn Lane.add(edit self, id: Int, take look: Look, repeats: Bool) fails DoesNotFit {
+  proved require not @belt.holds(id)
+
   strip = look.strip
   (length, lead, needed, available) = match @motion {
     :crawl => (strip.width, strip.blank_columns(), strip.height, @area.height)
@@ -140,4 +142,10 @@ internal spec fn Lane.has_same_layout(self, before: Lane) -> Bool {
 internal spec fn Lane.is_position(self, id: Int, answer: Distance?) -> Bool {
   ticks = @belt.position(id) else return answer is none
   answer is some(distance) and distance.equals(ticks, @rate.ticks_per_pixel())
+}
+
+// Each message, visible or waiting, has moved by the lane's speed for that many fields.
+internal spec fn Lane.has_moved(self, before: Lane, fields: Int) -> Bool {
+  distance = before.rate.ticks_per_field(before.speed) * fields
+  @belt.has_moved(before.belt, distance) and @belt.has_moved_line(before.belt, distance)
 }

@@ -1,0 +1,34 @@
+// Lemmas about the line of waiting messages.
+
+part of belt
+
+proof fn joining_delays_nobody<T: Owned + Copy>(line: [Message<T>], last: Message<T>, gap: Length) {
+  claim every each in line + [last] {
+    room_ahead(line + [last], each.id, gap) == room_ahead(line, each.id, gap)
+  }
+
+  if line.size > 0 { joining_delays_nobody(line[1..], last, gap) }
+}
+
+proof fn leaving_delays_nobody<T: Owned + Copy>(line: [Message<T>], id: Int, gap: Length) {
+  spec rest = line.filter(message => message.id != id)
+  spec freed = if line.first() is some(first) and first.id == id { first.length } else { 0 }
+
+  claim every other: Int {
+    other == id or room_ahead(rest, other, gap) <= room_ahead(line, other, gap) - freed
+  }
+
+  if line.size > 0 { leaving_delays_nobody(line[1..], id, gap) }
+}
+
+proof fn neighbors_are_a_gap_apart<T: Owned + Copy>(line: [Message<T>], turn: Size, gap: Length) {
+  require turn + 1 < line.size
+  require every i, a in line {
+    every j, b in line { i == j or a.id != b.id }
+  }
+
+  claim room_ahead(line, line[turn + 1].id, gap)
+    == room_ahead(line, line[turn].id, gap) + line[turn].length + gap
+
+  if turn > 0 { neighbors_are_a_gap_apart(line[1..], turn - 1, gap) }
+}
