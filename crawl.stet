@@ -295,3 +295,7 @@ spec fn Screen.has_moved(self, before: Screen, fields: Int) -> Bool {
     and @lanes.size == before.lanes.size
     and every i, earlier in before.lanes { @lanes[i].has_moved(earlier, fields) }
 }
+
+// proved.stet follows a message from one call to the next with these.
+internal spec fn Screen.lane_of(self, id: MessageId) -> Lane? { @lanes.get(id.lane) }
+internal spec fn MessageId.has_serial(self, serial: Int) -> Bool { @serial == serial }

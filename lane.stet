@@ -122,7 +122,12 @@ internal spec fn fits(strip: Strip, motion: Motion, area: Area) -> Bool {
 }
 
 // A message is as long as its strip, and its lead is the strip's blank front.
-spec fn is_measured(message: Message<Look>, motion: Motion, area: Area, rate: FieldRate) -> Bool {
+internal spec fn is_measured(
+  message: Message<Look>,
+  motion: Motion,
+  area: Area,
+  rate: FieldRate,
+) -> Bool {
   strip = message.content.strip
   pixel = rate.ticks_per_pixel()
   fits(strip, motion, area)
