@@ -5,6 +5,8 @@ pub const empty_span = Span { start: 0, end: 0 }
 
 pub fn Span.is_empty(self) -> Bool { @start >= @end }
 
+pub spec fn Span.has(self, at: Int) -> Bool { @start <= at < @end }
+
 pub fn Span.shifted(self, by: Int) -> Span {
   require Int.of(@start + by) is not none, Int.of(@end + by) is not none
 
