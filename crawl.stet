@@ -247,6 +247,7 @@ pub fn Screen.draw_field(edit self) -> Parity {
   claim @has_moved(old self, 1)
   claim result == (old self).next_parity() and @next_parity() != result
   claim if result is :top { identical(@bottom, old @bottom) } else { identical(@top, old @top) }
+  claim shows(if result is :top { @top } else { @bottom }, @lanes)
 
   parity = @next_parity()
   @skip_fields(1)
@@ -257,13 +258,19 @@ pub fn Screen.draw_field(edit self) -> Parity {
   }
 
   target.clear()
-  for each in @lanes { each.draw(edit target) }
+  for done, each in @lanes {
+    invariant shows(target, @lanes[..done])
+
+    each.draw(edit target)
+  }
+
   parity
 }
 
 // Returns the top or the bottom field, as it was last drawn.
 pub fn Screen.field(self, parity: Parity) -> read Field {
   claim result.parity == parity
+  claim identical(result, if parity is :top { @top } else { @bottom })
 
   match parity {
     :top => @top
@@ -294,6 +301,23 @@ spec fn Screen.has_moved(self, before: Screen, fields: Int) -> Bool {
   @fields_elapsed == before.fields_elapsed + fields
     and @lanes.size == before.lanes.size
     and every i, earlier in before.lanes { @lanes[i].has_moved(earlier, fields) }
+}
+
+// Each pixel is what the lanes' visible messages make of a clear one, with later lanes on top.
+spec fn shows(drawn: Field, lanes: [Lane]) -> Bool {
+  every row in 0..drawn.row_count() {
+    every x in 0..drawn.width {
+      drawn.pixel(x, row) == picture(lanes, x, drawn.frame_row(row))
+    }
+  }
+}
+
+spec fn picture(lanes: [Lane], x: Int, y: Int) -> Pixel {
+  // Nothing covers the video, except in a lane that has a visible message.
+  claim result == 0 or any each in lanes { each.area.has(x, y) and each.belt.trips.size > 0 }
+
+  last = lanes.last() else return 0
+  last.pixel(last.belt.trips, x, y, picture(lanes[..lanes.size - 1], x, y))
 }
 
 // proved.stet follows a message from one call to the next with these.

@@ -1,5 +1,6 @@
 // Half of an interlaced picture: every second row, as it is at one instant.
 
+import ./grid { row_of }
 import ./pixels { Phase, Pixel }
 import ./span { Span, empty_span }
 import ./strip { Strip }
@@ -37,6 +38,9 @@ pub type Field {
   where painted.size == (frame_height + 1 - parity.first_row) / 2
     and pixels.size == painted.size * width
   claim every span in @painted { 0 <= span.start <= span.end <= @width }
+  claim every row, span in @painted {
+    every x, pixel in row_of(@pixels, row, @width) { pixel == 0 or span.has(x) }
+  }
 
 internal fn Field.new(parity: Parity, width: Dimension, frame_height: Dimension) -> Field {
   rows = (frame_height + 1 - parity.first_row) / 2
@@ -53,18 +57,38 @@ pub fn Field.mix_over(self, edit frame: [Pixel]) {
     if at / @width % 2 != @parity.first_row { frame[at] == (old frame)[at] }
   }
 
+  claim every row in 0..@painted.size { @is_mixed(row, old frame, frame) }
+
   for row, span in @painted {
+    invariant every done in 0..row { @is_mixed(done, old frame, frame) }
+    invariant every later in 2 * row..@frame_height {
+      row_of(frame, later, @width) == row_of(old frame, later, @width)
+    }
+
+    spec before = frame
     y = 2 * row + @parity.first_row
     from = span.shifted(row * @width)
     to = span.shifted(y * @width)
     pixels.mix(@pixels[from.start..from.end], edit frame[to.start..to.end])
+    proof grid.other_rows_are_kept(before, frame, y, @width)
   }
 }
 
 internal fn Field.clear(edit self) {
+  claim every row in 0..@painted.size {
+    every x in 0..@width { @pixel(x, row) == 0 }
+  }
+
   for row in 0..@painted.size {
+    invariant every done in 0..row { @painted[done].is_empty() }
+    invariant every each, reach in @painted {
+      every x, pixel in row_of(@pixels, each, @width) { pixel == 0 or reach.has(x) }
+    }
+
+    spec before = @pixels
     span = replace(edit @painted[row], empty_span).shifted(row * @width)
     @pixels[span.start..span.end].fill(0)
+    proof grid.other_rows_are_kept(before, @pixels, row, @width)
   }
 }
 
@@ -79,9 +103,29 @@ internal fn Field.paint(
 ) {
   require 0 <= columns.start <= columns.end <= @width, 0 <= rows.start <= rows.end <= @frame_height
 
+  claim every row in 0..@painted.size {
+    y = @frame_row(row)
+    every x in 0..@width {
+      under = (old self).pixel(x, row)
+      @pixel(x, row)
+        == if columns.has(x) and rows.has(y) { at.pixel(strip, color, x, y, under) } else { under }
+    }
+  }
+
   reached = rows.overlap(Span { start: at.top - at.motion.down, end: at.top + strip.height })
   first = reached.start + (reached.start + @parity.first_row) % 2
-  for y in first..reached.end by 2 { @paint_row(y / 2, strip, y - at.top, color, at, columns) }
+  for y in first..reached.end by 2 {
+    invariant every row in 0..@painted.size {
+      each = @frame_row(row)
+      every x in 0..@width {
+        under = (old self).pixel(x, row)
+        is_done = columns.has(x) and first <= each < y
+        @pixel(x, row) == if is_done { at.pixel(strip, color, x, each, under) } else { under }
+      }
+    }
+
+    @paint_row(y / 2, strip, y - at.top, color, at, columns)
+  }
 }
 
 // Paints row `strip_y` of a strip into one of the field's rows.
@@ -96,6 +140,18 @@ fn Field.paint_row(
 ) {
   require row < @painted.size, -at.motion.down <= strip_y < strip.height
   require 0 <= columns.start <= columns.end <= @width
+
+  claim every each in 0..@painted.size {
+    every x in 0..@width {
+      under = (old self).pixel(x, each)
+      @pixel(x, each)
+        == if each == row and columns.has(x) {
+          at.pixel(strip, color, x, at.top + strip_y, under)
+        } else {
+          under
+        }
+    }
+  }
 
   (right, down) = (at.motion.right, at.motion.down)
   inked = strip.inked_columns(strip_y).hull(strip.inked_columns(strip_y + down).shifted(-right))
@@ -112,5 +168,39 @@ fn Field.paint_row(
     pixels.paint(near, far, at.phase, color, edit target)
   }
 
+  proof grid.other_rows_are_kept(old @pixels, @pixels, row, @width)
   @painted[row] = @painted[row].hull(reach)
+}
+
+// The claims are written in these terms.
+
+internal spec fn Field.row_count(self) -> Int { @painted.size }
+
+internal spec fn Field.frame_row(self, row: Int) -> Int {
+  2 * row + if @parity is :top { 0 } else { 1 }
+}
+
+internal spec fn Field.pixel(self, x: Int, row: Int) -> Pixel {
+  row_of(@pixels, row, @width).get(x) else 0
+}
+
+// What a strip that's placed here makes of the frame's pixel at (x, y).
+internal spec fn Placement.pixel(
+  self,
+  strip: Strip,
+  color: Pixel,
+  x: Int,
+  y: Int,
+  under: Pixel,
+) -> Pixel {
+  near = strip.ink(x - @left, y - @top)
+  far = strip.ink(x - @left + @motion.right, y - @top + @motion.down)
+  pixels.painted(near, far, @phase, color, under)
+}
+
+spec fn Field.is_mixed(self, row: Int, before: [Pixel], after: [Pixel]) -> Bool {
+  y = @frame_row(row)
+  every x, video in row_of(before, y, @width) {
+    row_of(after, y, @width).get(x) == pixels.mixed(@pixel(x, row), video)
+  }
 }

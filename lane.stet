@@ -90,9 +90,22 @@ internal fn Lane.advance(edit self, fields: u32) {
 internal fn Lane.draw(self, edit field: Field) {
   require @area.is_within(field.width, field.frame_height)
 
+  claim every row in 0..field.row_count() {
+    every x in 0..field.width {
+      field.pixel(x, row) == @pixel(@belt.trips, x, field.frame_row(row), (old field).pixel(x, row))
+    }
+  }
+
   columns = Span { start: @area.left, end: Int(@area.left) + @area.width }
   rows = Span { start: @area.top, end: Int(@area.top) + @area.height }
-  for trip in @belt.trips {
+  for done, trip in @belt.trips {
+    invariant every row in 0..field.row_count() {
+      every x in 0..field.width {
+        field.pixel(x, row)
+          == @pixel(@belt.trips[..done], x, field.frame_row(row), (old field).pixel(x, row))
+      }
+    }
+
     look = trip.message.content
     field.paint(look.strip, look.color, @placement(look.strip, trip.travelled), columns, rows)
   }
@@ -100,6 +113,10 @@ internal fn Lane.draw(self, edit field: Field) {
 
 fn Lane.placement(self, strip: Strip, travelled: Ticks) -> Placement {
   require 0 <= travelled <= @rate.ticks(farthest), @motion is :crawl or strip.width <= @area.width
+
+  claim every x: u16, y: u16, color: Pixel, under: Pixel {
+    result.pixel(strip, color, x, y, under) == @strip_pixel(strip, color, travelled, x, y, under)
+  }
 
   subpixels = @rate.subpixels(travelled)
   (x, y) = match @motion {
@@ -153,4 +170,44 @@ internal spec fn Lane.is_position(self, id: Int, answer: Distance?) -> Bool {
 internal spec fn Lane.has_moved(self, before: Lane, fields: Int) -> Bool {
   distance = before.rate.ticks_per_field(before.speed) * fields
   @belt.has_moved(before.belt, distance) and @belt.has_moved_line(before.belt, distance)
+}
+
+// What those trips make of the frame's pixel at (x, y). They only reach the lane's own area.
+internal spec fn Lane.pixel(self, trips: [Trip<Look>], x: Int, y: Int, under: Pixel) -> Pixel {
+  claim if not @area.has(x, y) { result == under }
+
+  trip = trips.last() else return under
+  if not @area.has(x, y) { return under }
+  look = trip.message.content
+  earlier = @pixel(trips[..trips.size - 1], x, y, under)
+  @strip_pixel(look.strip, look.color, trip.travelled, x, y, earlier)
+}
+
+// A strip's front is `travelled` from the right of a crawl or the bottom of a roll, rounded down to
+// a 256th of a pixel.
+spec fn Lane.strip_pixel(
+  self,
+  strip: Strip,
+  color: Pixel,
+  travelled: Int,
+  x: Int,
+  y: Int,
+  under: Pixel,
+) -> Pixel {
+  steps = max(travelled, 0) * 256 / @rate.ticks_per_pixel()
+  (near, far) = if @motion is :crawl {
+    column = x - (@area.left + @area.width) + steps / 256
+    row = y - @area.top - (@area.height - strip.height) / 2
+    (strip.ink(column, row), strip.ink(column + 1, row))
+  } else {
+    column = x - @area.left - (@area.width - strip.width) * Int(strip.align) / 2
+    row = y - (@area.top + @area.height) + steps / 256
+    (strip.ink(column, row), strip.ink(column, row + 1))
+  }
+
+  pixels.painted(near, far, steps % 256, color, under)
+}
+
+internal spec fn Area.has(self, x: Int, y: Int) -> Bool {
+  0 <= x - @left < @width and 0 <= y - @top < @height
 }

@@ -19,6 +19,10 @@ pub type Phase = Int where 0 <= it < 256
 pub simd fn paint(near: [u8], far: [u8], phase: Phase, color: Pixel, edit out: [Pixel]) {
   require near.size == out.size, far.size == out.size
 
+  claim every x, pixel in out {
+    pixel == painted(near[x], far[x], phase, color, (old out)[x])
+  }
+
   for x in 0..out.size {
     out[x] = over(scaled(color, between(near[x], far[x], phase)), out[x])
   }
@@ -28,6 +32,8 @@ pub simd fn paint(near: [u8], far: [u8], phase: Phase, color: Pixel, edit out: [
 pub simd fn paint_clear(near: [u8], far: [u8], phase: Phase, color: Pixel, edit out: [Pixel]) {
   require near.size == out.size, far.size == out.size
 
+  claim every x, pixel in out { pixel == painted(near[x], far[x], phase, color, 0) }
+
   for x in 0..out.size { out[x] = scaled(color, between(near[x], far[x], phase)) }
 }
 
@@ -35,10 +41,14 @@ pub simd fn paint_clear(near: [u8], far: [u8], phase: Phase, color: Pixel, edit 
 pub simd fn mix(graphics: [Pixel], edit video: [Pixel]) {
   require graphics.size == video.size
 
+  claim every x, pixel in video { pixel == mixed(graphics[x], (old video)[x]) }
+
   for x in 0..video.size { video[x] = over(graphics[x], video[x]) }
 }
 
 inline fn between(near: u8, far: u8, phase: Phase) -> u8 {
+  claim -128 < 256 * result - (near * (256 - phase) + far * phase) <= 128
+
   u8((u16(near) * u16(256 - phase) + u16(far) * u16(phase) + 128) >> 8)
 }
 
@@ -59,4 +69,22 @@ inline fn scaled_pair(pair: u32, amount: u8) -> u32 {
 
   product = pair * u32(amount) + 0x0080_0080
   ((product + ((product >> 8) & two_channels)) >> 8) & two_channels
+}
+
+// What painting and mixing do to one pixel.
+
+pub spec fn painted(near: u8, far: u8, phase: Phase, color: Pixel, under: Pixel) -> Pixel {
+  opaque
+
+  claim if near == 0 and far == 0 { result == under }
+
+  over(scaled(color, between(near, far, phase)), under)
+}
+
+pub spec fn mixed(graphics: Pixel, video: Pixel) -> Pixel {
+  opaque
+
+  claim if graphics == 0 { result == video }
+
+  over(graphics, video)
 }
