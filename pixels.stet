@@ -1,5 +1,7 @@
 // Colors, and the inner loops that blend them.
 
+part proofs/pixels
+
 // 0xAARRGGBB. Alpha is the mixer's key, and the other three are already multiplied by it.
 pub type Pixel = u32
 
@@ -9,6 +11,11 @@ pub data Color { red: u8, green: u8, blue: u8, alpha: u8 = 255 }
 pub const white = Color { red: 255, green: 255, blue: 255 }
 
 pub fn Color.pixel(self) -> Pixel {
+  claim channel(result, 3) == @alpha
+  claim channel(result, 2) == share(@red, @alpha)
+  claim channel(result, 1) == share(@green, @alpha)
+  claim channel(result, 0) == share(@blue, @alpha)
+
   scaled(0xff00_0000 | (u32(@red) << 16) | (u32(@green) << 8) | u32(@blue), @alpha)
 }
 
@@ -53,12 +60,25 @@ inline fn between(near: u8, far: u8, phase: Phase) -> u8 {
 }
 
 // No channel of `top` is above its alpha, so none of the sums carries into its neighbor.
-inline fn over(top: Pixel, bottom: Pixel) -> Pixel { top +% scaled(bottom, 255 - u8(top >> 24)) }
+inline fn over(top: Pixel, bottom: Pixel) -> Pixel {
+  claim if is_premultiplied(top) {
+    every c in 0..4 {
+      channel(result, c) == channel(top, c) + share(channel(bottom, c), 255 - channel(top, 3))
+    }
+  }
+
+  showing = scaled(bottom, 255 - u8(top >> 24))
+  prove every c in 0..4 { channel(showing, c) <= 255 - channel(top, 3) }
+  proof channels_add_up(top, showing)
+  top +% showing
+}
 
 const two_channels: u32 = 0x00ff_00ff
 
 // Multiplies each channel by `amount / 255`, and rounds to the nearest.
 inline fn scaled(pixel: Pixel, amount: u8) -> Pixel {
+  claim every c in 0..4 { channel(result, c) == share(channel(pixel, c), amount) }
+
   scaled_pair(pixel & two_channels, amount)
     | (scaled_pair((pixel >> 8) & two_channels, amount) << 8)
 }
@@ -66,8 +86,18 @@ inline fn scaled(pixel: Pixel, amount: u8) -> Pixel {
 // Each of the two channels has 16 bits to itself, which is room for its product.
 inline fn scaled_pair(pair: u32, amount: u8) -> u32 {
   require pair <= two_channels
+  proved require (pair & two_channels) == pair
+
+  claim result == share(pair >> 16, amount) * 0x1_0000 + share(pair & 255, amount)
 
   product = pair * u32(amount) + 0x0080_0080
+  spec high = (pair >> 16) * amount + 128
+  spec low = (pair & 255) * amount + 128
+  prove pair == (pair >> 16) * 0x1_0000 + (pair & 255)
+  prove product == high * 0x1_0000 + low
+  proof picks_two_channels(product)
+  prove ((product >> 8) & two_channels) == high / 256 * 0x1_0000 + low / 256
+  proof picks_two_channels(product + ((product >> 8) & two_channels))
   ((product + ((product >> 8) & two_channels)) >> 8) & two_channels
 }
 
@@ -87,4 +117,21 @@ pub spec fn mixed(graphics: Pixel, video: Pixel) -> Pixel {
   claim if graphics == 0 { result == video }
 
   over(graphics, video)
+}
+
+// Channels 0 to 3 are blue, green, red and alpha.
+spec fn channel(pixel: Pixel, index: Int) -> Int {
+  match index {
+    0 => pixel & 255
+    1 => (pixel >> 8) & 255
+    2 => (pixel >> 16) & 255
+    else => pixel >> 24
+  }
+}
+
+// It's `amount / 255` of a level, to the nearest.
+spec fn share(level: Int, amount: Int) -> Int { (level * amount + 127) / 255 }
+
+spec fn is_premultiplied(pixel: Pixel) -> Bool {
+  every c in 0..3 { channel(pixel, c) <= channel(pixel, 3) }
 }
