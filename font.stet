@@ -47,15 +47,21 @@ TextError is Shown {
 
 fn code_point(char: Char) -> Text { "U+{Int(char).hex(4).upper_ascii()}" }
 
-// The glyphs never change, so a strip that's kept can't go stale.
 pub type Font {
   pub readonly line_height: u16,
-  glyphs: Map<Char, Glyph>,
-  limits: FontLimits,
+  typeface: Typeface,
   cache: Lru<(Text, Align), Frozen<Strip>>,
   // How many calls of `prepare` had to draw their strip, and couldn't reuse one.
   pub readonly strips_drawn: Int = 0,
 }
+  claim @line_height == @typeface.line_height and lru.is_well_formed(@cache)
+  // A strip that's kept can't go stale.
+  claim every key: (Text, Align) {
+    if lru.value_of(@cache, key) is some(kept) { @typeface.draws(key.0, key.1, kept) }
+  }
+
+// All that a strip depends on, besides its text and its alignment.
+type Typeface { line_height: u16, glyphs: Map<Char, Glyph>, limits: FontLimits }
   claim every _, glyph in @glyphs {
     glyph.coverage.size == glyph.width * glyph.height and glyph.top + glyph.height <= @line_height
   }
@@ -76,18 +82,21 @@ pub fn Font.new(
   }
 
   cache = Lru<(Text, Align), Frozen<Strip>>.new(Int.max_value(), limits.cache_bytes)
-  Font { line_height, glyphs, limits, cache }
+  Font { line_height, typeface: Typeface { line_height, glyphs, limits }, cache }
 }
 
-pub fn Font.has_glyph(self, char: Char) -> Bool { @glyphs.has(char) }
+pub fn Font.has_glyph(self, char: Char) -> Bool { @typeface.glyphs.has(char) }
 
 // Returns the strip for a text of one or more lines. It's shared with any earlier call for the same
 // text, and stays valid for as long as it's held.
 pub fn Font.prepare(edit self, text: Str, align: Align = :center) -> Frozen<Strip> fails TextError {
+  claim if succeeds { @typeface.draws(text, align, result) }
+  claim identical(@typeface, old @typeface)
+
   key: (Text, Align) = (text, align)
   if @cache.get(key) is some(kept) { return kept }
 
-  strip = Frozen.of(@draw(text, align))
+  strip = Frozen.of(@typeface.draw(text, align))
   @strips_drawn += 1
 
   // The cache holds each key twice. It turns down a strip that weighs more than its whole limit.
@@ -95,7 +104,7 @@ pub fn Font.prepare(edit self, text: Str, align: Align = :center) -> Frozen<Stri
   strip
 }
 
-fn Font.draw(self, text: Str, align: Align) -> Strip fails TextError {
+fn Typeface.draw(self, text: Str, align: Align) -> Strip fails TextError {
   var lines = text.lines().map(line => @measure(line))
   if lines.is_empty() { lines.push(@measure("")) }
 
@@ -117,7 +126,7 @@ fn Font.draw(self, text: Str, align: Align) -> Strip fails TextError {
 // The width covers all of a line's ink, including the overhang that's left of where the pen starts.
 type Line { text: Str, width: Size, overhang: Size }
 
-fn Font.measure(self, text: Str) -> Line fails TextError {
+fn Typeface.measure(self, text: Str) -> Line fails TextError {
   from text
 
   claim if succeeds {
@@ -140,11 +149,11 @@ fn Font.measure(self, text: Str) -> Line fails TextError {
   Line { text, width, overhang: -left }
 }
 
-fn Font.glyph(self, char: Char) -> read Glyph fails TextError {
+fn Typeface.glyph(self, char: Char) -> read Glyph fails TextError {
   @glyphs.get(char) else fail :no_glyph(char)
 }
 
-fn Font.write(self, edit sketch: Sketch, text: Str, start: Size, top: Size) fails TextError {
+fn Typeface.write(self, edit sketch: Sketch, text: Str, start: Size, top: Size) fails TextError {
   proved require @is_inside(text, start, sketch.width), top + @line_height <= sketch.height
 
   var pen = start
@@ -167,23 +176,28 @@ fn Glyph.stamp(self, edit sketch: Sketch, pen_x: Size, pen_y: Size) {
   }
 }
 
+// Drawing the text afresh gives this strip.
+spec fn Typeface.draws(self, text: Str, align: Align, strip: Strip) -> Bool {
+  @draw(text, align) returns fresh and identical(fresh, strip)
+}
+
 // If the pen starts at column `pen`, both it and the text's ink stay between 0 and `width`.
-spec fn Font.is_inside(self, text: Str, pen: Int, width: Int) -> Bool {
+spec fn Typeface.is_inside(self, text: Str, pen: Int, width: Int) -> Bool {
   0 <= pen + @leftmost(utf8_chars(text)) and pen + @rightmost(utf8_chars(text)) <= width
 }
 
-spec fn Font.leftmost(self, chars: [Int]) -> Int {
+spec fn Typeface.leftmost(self, chars: [Int]) -> Int {
   glyph = @first_glyph(chars) else return 0
   min(Int(glyph.left), glyph.advance + @leftmost(chars[1..]))
 }
 
-spec fn Font.rightmost(self, chars: [Int]) -> Int {
+spec fn Typeface.rightmost(self, chars: [Int]) -> Int {
   claim result >= 0
 
   glyph = @first_glyph(chars) else return 0
   max(Int(glyph.left) + glyph.width, glyph.advance + @rightmost(chars[1..]))
 }
 
-spec fn Font.first_glyph(self, chars: [Int]) -> Glyph? {
+spec fn Typeface.first_glyph(self, chars: [Int]) -> Glyph? {
   @glyphs.get(try Char.of(try u32.of(try chars.first())))
 }
