@@ -79,6 +79,7 @@ pub fn Belt.position(self, id: Int) -> Ticks? {
 pub fn Belt.advance(edit self, distance: Length) {
   claim @has_moved(old self, distance)
   claim @has_moved_line(old self, distance)
+  claim @has_gone_around(old self, distance)
   claim every trip in @trips { (old self).leads_to(trip, distance) }
   claim every id: Int {
     if @holds(id) { (old self).holds(id) }
@@ -120,14 +121,27 @@ pub fn Belt.advance(edit self, distance: Length) {
         and if each.repeats { @is_in_line(each, @place(each.id)) }
     }
 
+    invariant @has_gone_around(old self, distance)
+
     decreases @next_position
 
+    spec line = @waiting.items()
+    spec front = @next_position
     message = @waiting.pop_front() else panic("a message is waiting")
     trip = Trip { message, travelled: @next_position }
     @next_position -= message.length + @gap
-    proof joining_delays_nobody(@waiting.items(), message, @gap)
     if message.repeats { @waiting.push_back(message) }
     if not trip.has_crossed(length) { @trips.push(trip) }
+
+    prove every each in line[1..] {
+      @is_in_line(each, front - room_ahead(line, each.id, @gap))
+    } by {
+      joining_delays_nobody(line[1..], line[0], @gap)
+    }
+
+    prove @has_gone_around(old self, distance) by {
+      rejoining_costs_a_round(line, front, @gap, old self, distance)
+    }
   }
 
   // An idle belt doesn't save up distance, or its next message would appear in mid-screen.
@@ -191,6 +205,7 @@ pub spec fn Belt.place(self, id: Int) -> Int {
 
 spec fn room_ahead<T: Owned + Copy>(line: [Message<T>], id: Int, gap: Length) -> Int {
   claim result >= 0
+  claim if every message in line { message.id != id } { result == room(line, gap) }
 
   first = line.first() else return 0
   if first.id == id { 0 } else { first.length + gap + room_ahead(line[1..], id, gap) }
@@ -203,6 +218,28 @@ pub spec fn Belt.has_moved_line(self, before: Belt<T>, distance: Int) -> Bool {
     @is_at(message, before.place(message.id) + distance)
       and if message.repeats { @is_in_line(message, @place(message.id)) }
   }
+}
+
+// If all the messages in line repeat, each has gone exactly `distance` further, less a whole number
+// of rounds. So a ticker doesn't drift from one round to the next.
+pub spec fn Belt.has_gone_around(self, before: Belt<T>, distance: Int) -> Bool {
+  if before.round() <= 0 or any message in before.waiting { not message.repeats } { return true }
+  before.is_in_step(@waiting.items(), @next_position, @gap, distance)
+}
+
+spec fn Belt.is_in_step(self, line: [Message<T>], front: Int, gap: Length, distance: Int) -> Bool {
+  opaque
+
+  @round() > 0 and room(line, gap) == @round() and every message in line {
+    position = front - room_ahead(line, message.id, gap)
+    message.repeats and (@place(message.id) + distance - position) % @round() == 0
+  }
+}
+
+spec fn Belt.round(self) -> Int { room(@waiting.items(), @gap) }
+
+spec fn room<T: Owned + Copy>(line: [Message<T>], gap: Length) -> Int {
+  line.sum(message => message.length + gap)
 }
 
 // One message has joined the back of the line, and the others are where they were.

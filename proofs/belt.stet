@@ -32,3 +32,28 @@ proof fn neighbors_are_a_gap_apart<T: Owned + Copy>(line: [Message<T>], turn: Si
 
   if turn > 0 { neighbors_are_a_gap_apart(line[1..], turn - 1, gap) }
 }
+
+proof fn one_more_round(distance: Int, round: Int) {
+  claim if round > 0 and distance % round == 0 { (distance + round) % round == 0 }
+}
+
+proof fn rejoining_costs_a_round<T: Owned + Copy>(
+  line: [Message<T>],
+  front: Int,
+  gap: Length,
+  start: Belt<T>,
+  distance: Int,
+) {
+  require line.size > 0, every each in line[1..] { each.id != line[0].id }
+
+  spec first = line[0]
+  claim if start.is_in_step(line, front, gap, distance) {
+    first.repeats
+      and start.is_in_step(line[1..] + [first], front - first.length - gap, gap, distance)
+  }
+
+  joining_delays_nobody(line[1..], first, gap)
+  prove room(line, gap) == first.length + gap + room(line[1..], gap)
+  prove room_ahead(line[1..] + [first], first.id, gap) == room(line[1..], gap)
+  one_more_round(start.place(first.id) + distance - front, start.round())
+}
