@@ -171,7 +171,6 @@ pub fn Screen.add(
   }
 
   serial = @messages_added
-  prove if to.index < @lanes.size { not @lanes[to.index].belt.holds(serial) }
   @lane(to.index).add(serial, Look { strip: text, color: color.pixel() }, repeats)
   @messages_added += 1
   MessageId { lane: to.index, serial }

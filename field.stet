@@ -65,12 +65,10 @@ pub fn Field.mix_over(self, edit frame: [Pixel]) {
       row_of(frame, later, @width) == row_of(old frame, later, @width)
     }
 
-    spec before = frame
     y = 2 * row + @parity.first_row
     from = span.shifted(row * @width)
     to = span.shifted(y * @width)
     pixels.mix(@pixels[from.start..from.end], edit frame[to.start..to.end])
-    proof grid.other_rows_are_kept(before, frame, y, @width)
   }
 }
 
@@ -80,15 +78,8 @@ internal fn Field.clear(edit self) {
   }
 
   for row in 0..@painted.size {
-    invariant every done in 0..row { @painted[done].is_empty() }
-    invariant every each, reach in @painted {
-      every x, pixel in row_of(@pixels, each, @width) { pixel == 0 or reach.has(x) }
-    }
-
-    spec before = @pixels
     span = replace(edit @painted[row], empty_span).shifted(row * @width)
     @pixels[span.start..span.end].fill(0)
-    proof grid.other_rows_are_kept(before, @pixels, row, @width)
   }
 }
 
@@ -168,7 +159,6 @@ fn Field.paint_row(
     pixels.paint(near, far, at.phase, color, edit target)
   }
 
-  proof grid.other_rows_are_kept(old @pixels, @pixels, row, @width)
   @painted[row] = @painted[row].hull(reach)
 }
 

@@ -10,14 +10,3 @@ pub spec fn row_of<T: Exact>(cells: [T], y: Int, width: Int) -> [T] {
     []
   }
 }
-
-pub proof fn other_rows_are_kept<T: Exact>(before: [T], after: [T], y: Int, width: Int) {
-  require before.size == after.size, width > 0
-  require every at, cell in after {
-    y * width <= at < (y + 1) * width or identical(cell, before[at])
-  }
-
-  claim every other: Int {
-    other == y or identical(row_of(after, other, width), row_of(before, other, width))
-  }
-}

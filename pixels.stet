@@ -69,7 +69,6 @@ inline fn over(top: Pixel, bottom: Pixel) -> Pixel {
 
   showing = scaled(bottom, 255 - u8(top >> 24))
   prove every c in 0..4 { channel(showing, c) <= 255 - channel(top, 3) }
-  proof channels_add_up(top, showing)
   top +% showing
 }
 
@@ -78,9 +77,13 @@ const two_channels: u32 = 0x00ff_00ff
 // Multiplies each channel by `amount / 255`, and rounds to the nearest.
 inline fn scaled(pixel: Pixel, amount: u8) -> Pixel {
   claim every c in 0..4 { channel(result, c) == share(channel(pixel, c), amount) }
+  claim (amount != 0 or result == 0) and (amount != 255 or result == pixel)
 
-  scaled_pair(pixel & two_channels, amount)
-    | (scaled_pair((pixel >> 8) & two_channels, amount) << 8)
+  red_blue = scaled_pair(pixel & two_channels, amount)
+  alpha_green = scaled_pair((pixel >> 8) & two_channels, amount)
+  proof splits_into_pairs(pixel)
+  proof splits_into_pairs(red_blue | (alpha_green << 8))
+  red_blue | (alpha_green << 8)
 }
 
 // Each of the two channels has 16 bits to itself, which is room for its product.
@@ -88,7 +91,8 @@ inline fn scaled_pair(pair: u32, amount: u8) -> u32 {
   require pair <= two_channels
   proved require (pair & two_channels) == pair
 
-  claim result == share(pair >> 16, amount) * 0x1_0000 + share(pair & 255, amount)
+  claim (result & two_channels) == result
+  claim (result >> 16) == share(pair >> 16, amount) and (result & 255) == share(pair & 255, amount)
 
   product = pair * u32(amount) + 0x0080_0080
   spec high = (pair >> 16) * amount + 128

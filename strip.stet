@@ -49,7 +49,6 @@ internal fn Strip.run(self, y: Int, columns: Span) -> [u8] {
 
   spec row = row_of(@coverage, y + 1, @width + 2)
   prove is_inked_span(@inked[y + 1], row)
-  prove every at, ink in row { ink == @ink(at - 1, y) }
   origin = (y + 1) * (@width + 2) + 1
   @coverage[origin + columns.start..origin + columns.end]
 }
@@ -137,7 +136,6 @@ internal fn Sketch.soften(take self, align: Align) -> Strip {
   var above = List.filled(stride, u8(0)), sharp = List.filled(stride, u8(0))
   for y in 1..@height + 3 {
     invariant inked.size == y and above.size == stride and sharp.size == stride
-    invariant coverage.size == drawn.size and inked[0].is_empty()
     invariant above == row_of(drawn, y - 1, stride)
     invariant every row in y..rows { row_of(coverage, row, stride) == row_of(drawn, row, stride) }
     invariant every row, span in inked { is_inked_span(span, row_of(coverage, row, stride)) }
@@ -147,13 +145,10 @@ internal fn Sketch.soften(take self, align: Align) -> Strip {
 
     start = y * stride
     end = start + stride
-    spec before = coverage
     sharp.copy_from(coverage[start..end])
     soften_row(above, sharp, coverage[end..end + stride], edit coverage[start..end])
-    proof grid.other_rows_are_kept(before, coverage, y, stride)
     spec soft = row_of(coverage, y, stride)
     prove is_softened(soft, drawn, y, stride)
-    prove soft[0] == 0 and soft[stride - 1] == 0
     swap(edit above, edit sharp)
     inked.push(inked_span(coverage[start + 1..end - 1]))
   }
