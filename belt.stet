@@ -168,15 +168,17 @@ pub fn Belt.withdraw(edit self, id: Int) {
   @waiting.retain(message => message.id != id)
 }
 
-// At that position, the message's ink has passed the edge and its tail hasn't left the lane.
-pub spec fn Belt.shows(self, message: Message<T>, position: Int) -> Bool {
-  message.lead < position < @length + message.length
+// Each waiting message is exactly the gap behind the tail of the one before, so they enter in turn.
+pub proof fn waits_its_turn<T: Owned + Copy>(belt: Belt<T>, turn: Size) {
+  require turn + 1 < belt.waiting.size
+
+  spec ahead = belt.waiting[turn]
+  claim belt.place(belt.waiting[turn + 1].id) == belt.place(ahead.id) - ahead.length - belt.gap
+
+  neighbors_are_a_gap_apart(belt.waiting.items(), turn, belt.gap)
 }
 
-pub spec fn Belt.carries(self, message: Message<T>) -> Bool {
-  (any each in @waiting { identical(each, message) })
-    or any trip in @trips { identical(trip.message, message) }
-}
+// The claims are written in the terms below. These say what is on a belt.
 
 // It has no messages, and the next one starts from the edge.
 pub spec fn Belt.is_idle(self) -> Bool {
@@ -191,10 +193,51 @@ pub spec fn Belt.holds(self, id: Int) -> Bool {
   @is_visible(id) or any message in @waiting { message.id == id }
 }
 
-// Each trip has gone exactly `distance` further, and is only over if that took its tail out of the
-// lane.
-pub spec fn Belt.has_moved(self, before: Belt<T>, distance: Int) -> Bool {
-  every earlier in before.trips { @has_entered(earlier.message, earlier.travelled + distance) }
+pub spec fn Belt.carries(self, message: Message<T>) -> Bool {
+  (any each in @waiting { identical(each, message) })
+    or any trip in @trips { identical(trip.message, message) }
+}
+
+// A message is in line at most once, and only one that repeats can be in two places.
+spec fn Belt.has_no_stray_copies(self) -> Bool {
+  (every i, a in @waiting.items() {
+    every j, b in @waiting.items() { i == j or a.id != b.id }
+  })
+    and every i, trip in @trips {
+      (every each in @waiting { trip.message.can_be_beside(each) })
+        and every j, other in @trips { i == j or trip.message.can_be_beside(other.message) }
+    }
+}
+
+spec fn Message.can_be_beside(self, other: Message<T>) -> Bool {
+  @id != other.id or (@repeats and identical(self, other))
+}
+
+// These say where a message is.
+
+pub spec fn Belt.is_at(self, message: Message<T>, position: Int) -> Bool {
+  if position <= message.lead {
+    @is_in_line(message, position)
+  } else {
+    @has_entered(message, position)
+  }
+}
+
+spec fn Belt.is_in_line(self, message: Message<T>, position: Int) -> Bool {
+  @place(message.id) == position and any each in @waiting { identical(each, message) }
+}
+
+// It's on a trip at that position, unless that's past the end of the lane.
+spec fn Belt.has_entered(self, message: Message<T>, position: Int) -> Bool {
+  if position >= @length + message.length { return message.repeats or not @holds(message.id) }
+  position > message.lead and any trip in @trips {
+    identical(trip.message, message) and trip.travelled == position
+  }
+}
+
+// At that position, the message's ink has passed the edge and its tail hasn't left the lane.
+pub spec fn Belt.shows(self, message: Message<T>, position: Int) -> Bool {
+  message.lead < position < @length + message.length
 }
 
 // The position of a waiting message. It's behind the first in line by the length and the gap of
@@ -209,6 +252,43 @@ spec fn room_ahead<T: Owned + Copy>(line: [Message<T>], id: Int, gap: Length) ->
 
   first = line.first() else return 0
   if first.id == id { 0 } else { first.length + gap + room_ahead(line[1..], id, gap) }
+}
+
+spec fn room<T: Owned + Copy>(line: [Message<T>], gap: Length) -> Int {
+  line.sum(message => message.length + gap)
+}
+
+spec fn Belt.round(self) -> Int { room(@waiting.items(), @gap) }
+
+// No message runs into the one ahead, and nor will the next one to enter.
+spec fn Belt.keeps_gaps(self) -> Bool {
+  (every trip in @trips { trip.tail() - @next_position >= @gap })
+    and every later in 0..@trips.size {
+      every earlier in 0..later { @trips[earlier].tail() - @trips[later].travelled >= @gap }
+    }
+}
+
+spec fn Trip.tail(self) -> Int { @travelled - @message.length }
+
+// These say how a call changed the belt.
+
+// One message has joined the back of the line, and the others are where they were.
+pub spec fn Belt.has_one_more(self, before: Belt<T>) -> Bool {
+  @waiting.size == before.waiting.size + 1
+    and identical(@waiting.items()[..before.waiting.size], before.waiting.items())
+    and every message in @waiting { @place(message.id) == before.place(message.id) }
+}
+
+// The rest of the line keeps its order, and none of it is further back.
+pub spec fn Belt.has_dropped(self, before: Belt<T>, id: Int) -> Bool {
+  identical(@waiting.items(), before.waiting.items().filter(message => message.id != id))
+    and every message in @waiting { @place(message.id) >= before.place(message.id) }
+}
+
+// Each trip has gone exactly `distance` further, and is only over if that took its tail out of the
+// lane.
+pub spec fn Belt.has_moved(self, before: Belt<T>, distance: Int) -> Bool {
+  every earlier in before.trips { @has_entered(earlier.message, earlier.travelled + distance) }
 }
 
 // Each message that was waiting is exactly `distance` further along. It has started a trip if that
@@ -236,70 +316,6 @@ spec fn Belt.is_in_step(self, line: [Message<T>], front: Int, gap: Length, dista
   }
 }
 
-spec fn Belt.round(self) -> Int { room(@waiting.items(), @gap) }
-
-spec fn room<T: Owned + Copy>(line: [Message<T>], gap: Length) -> Int {
-  line.sum(message => message.length + gap)
-}
-
-// One message has joined the back of the line, and the others are where they were.
-pub spec fn Belt.has_one_more(self, before: Belt<T>) -> Bool {
-  @waiting.size == before.waiting.size + 1
-    and identical(@waiting.items()[..before.waiting.size], before.waiting.items())
-    and every message in @waiting { @place(message.id) == before.place(message.id) }
-}
-
-// The rest of the line keeps its order, and none of it is further back.
-pub spec fn Belt.has_dropped(self, before: Belt<T>, id: Int) -> Bool {
-  identical(@waiting.items(), before.waiting.items().filter(message => message.id != id))
-    and every message in @waiting { @place(message.id) >= before.place(message.id) }
-}
-
-// Each waiting message is exactly the gap behind the tail of the one before, so they enter in turn.
-pub proof fn waits_its_turn<T: Owned + Copy>(belt: Belt<T>, turn: Size) {
-  require turn + 1 < belt.waiting.size
-
-  spec ahead = belt.waiting[turn]
-  claim belt.place(belt.waiting[turn + 1].id) == belt.place(ahead.id) - ahead.length - belt.gap
-
-  neighbors_are_a_gap_apart(belt.waiting.items(), turn, belt.gap)
-}
-
-pub spec fn Belt.is_at(self, message: Message<T>, position: Int) -> Bool {
-  if position <= message.lead {
-    @is_in_line(message, position)
-  } else {
-    @has_entered(message, position)
-  }
-}
-
-spec fn Belt.is_in_line(self, message: Message<T>, position: Int) -> Bool {
-  @place(message.id) == position and any each in @waiting { identical(each, message) }
-}
-
-// It's on a trip at that position, unless that's past the end of the lane.
-spec fn Belt.has_entered(self, message: Message<T>, position: Int) -> Bool {
-  if position >= @length + message.length { return message.repeats or not @holds(message.id) }
-  position > message.lead and any trip in @trips {
-    identical(trip.message, message) and trip.travelled == position
-  }
-}
-
-// A message is in line at most once, and only one that repeats can be in two places.
-spec fn Belt.has_no_stray_copies(self) -> Bool {
-  (every i, a in @waiting.items() {
-    every j, b in @waiting.items() { i == j or a.id != b.id }
-  })
-    and every i, trip in @trips {
-      (every each in @waiting { trip.message.can_be_beside(each) })
-        and every j, other in @trips { i == j or trip.message.can_be_beside(other.message) }
-    }
-}
-
-spec fn Message.can_be_beside(self, other: Message<T>) -> Bool {
-  @id != other.id or (@repeats and identical(self, other))
-}
-
 // A trip was under way already, or else its message was waiting and has slid in from the edge.
 spec fn Belt.leads_to(self, trip: Trip<T>, distance: Int) -> Bool {
   (@is_waiting(trip.message.id) and trip.travelled <= trip.message.lead + distance)
@@ -309,13 +325,3 @@ spec fn Belt.leads_to(self, trip: Trip<T>, distance: Int) -> Bool {
 spec fn Trip.follows(self, earlier: Trip<T>, distance: Int) -> Bool {
   identical(@message, earlier.message) and @travelled == earlier.travelled + distance
 }
-
-// No message runs into the one ahead, and nor will the next one to enter.
-spec fn Belt.keeps_gaps(self) -> Bool {
-  (every trip in @trips { trip.tail() - @next_position >= @gap })
-    and every later in 0..@trips.size {
-      every earlier in 0..later { @trips[earlier].tail() - @trips[later].travelled >= @gap }
-    }
-}
-
-spec fn Trip.tail(self) -> Int { @travelled - @message.length }
