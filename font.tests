@@ -74,6 +74,13 @@ test "a full cache drops the strip that was used longest ago" {
   expect font.strips_drawn == 4
 }
 
+test "a strip's pixels count toward the cache's limit" {
+  // The text is 100 bytes, and its strip has 1,200 pixels.
+  var font = small_font(FontLimits { cache_bytes: 1200 })
+  for _ in 0..2 { _ = font.prepare(" ".repeat(100)) }
+  expect font.strips_drawn == 2
+}
+
 type Pick = Int where 0 <= it < 4
 
 test "a reused strip is the same as a fresh one" (calls: List<(Pick, Align)>) {

@@ -44,4 +44,13 @@ test "by default, messages are 32 pixels apart and cross once" {
   expect screen.status(first) == :gone
 }
 
+test "by default, text is white and centered" {
+  var screen = Screen.new(crawl.sd_576i50)
+  _ = screen.add(screen.add_lane(:roll, whole(crawl.sd_576i50), :per_field(577)), stroke())
+  _ = screen.draw_field()
+
+  // The stroke has reached the first row, which keeps half of its ink.
+  expect screen.field(:top).pixels[354..366] == [0] + List.filled(10, u32(0x8080_8080)) + [0]
+}
+
 expect FontLimits {} == FontLimits { strip_bytes: 268_435_456, cache_bytes: 67_108_864 }
