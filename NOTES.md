@@ -12,6 +12,8 @@
 5. A thin stroke is as bright in one field as in the other, unless the lane's edge cuts it.
 6. Messages slide in from the edge, in order, and never run into each other.
 7. A reused strip looks just like a freshly prepared one.
+8. A waiting message gets on the air in its turn, unless it's withdrawn or its lane is held still.
+9. No font, text, lane or speed can make drawing panic.
 
 ## Other rules
 - A message becomes visible when its first ink has passed the lane's edge, in a field that was drawn or skipped. Leading spaces and blank lines don't count. That first ink may be too faint to see, or fall in the other field's rows.
