@@ -69,6 +69,9 @@ inline fn over(top: Pixel, bottom: Pixel) -> Pixel {
 
   showing = scaled(bottom, 255 - u8(top >> 24))
   prove every c in 0..4 { channel(showing, c) <= 255 - channel(top, 3) }
+
+  // Without this, the search for a proof barely succeeds.
+  proof channels_add_up(top, showing)
   top +% showing
 }
 

@@ -13,3 +13,9 @@ proof fn splits_into_pairs(pixel: Pixel) {
   claim channel(pixel, 0) == (red_blue & 255) and channel(pixel, 2) == (red_blue >> 16)
   claim channel(pixel, 1) == (alpha_green & 255) and channel(pixel, 3) == (alpha_green >> 16)
 }
+
+proof fn channels_add_up(a: Pixel, b: Pixel) {
+  claim if every c in 0..4 { channel(a, c) + channel(b, c) <= 255 } {
+    every c in 0..4 { channel(a +% b, c) == channel(a, c) + channel(b, c) }
+  }
+}
