@@ -317,7 +317,7 @@ spec fn Belt.is_in_step(self, line: [Message<T>], front: Int, gap: Length, dista
 }
 
 // A trip was under way already, or else its message was waiting and has slid in from the edge.
-spec fn Belt.leads_to(self, trip: Trip<T>, distance: Int) -> Bool {
+pub spec fn Belt.leads_to(self, trip: Trip<T>, distance: Int) -> Bool {
   (@is_waiting(trip.message.id) and trip.travelled <= trip.message.lead + distance)
     or any earlier in @trips { trip.follows(earlier, distance) }
 }

@@ -166,12 +166,14 @@ internal spec fn Lane.is_position(self, id: Int, answer: Distance?) -> Bool {
   answer is some(distance) and distance.equals(ticks, @rate.ticks_per_pixel())
 }
 
-// Each message, visible or waiting, has moved by the lane's speed for that many fields.
+// Each message, visible or waiting, has moved by the lane's speed for that many fields, and none
+// has jumped in.
 internal spec fn Lane.has_moved(self, before: Lane, fields: Int) -> Bool {
   distance = before.rate.ticks_per_field(before.speed) * fields
   @belt.has_moved(before.belt, distance)
     and @belt.has_moved_line(before.belt, distance)
     and @belt.has_gone_around(before.belt, distance)
+    and every trip in @belt.trips { before.belt.leads_to(trip, distance) }
 }
 
 // What those trips make of the frame's pixel at (x, y). They only reach the lane's own area.
