@@ -84,7 +84,6 @@ inline fn scaled(pixel: Pixel, amount: u8) -> Pixel {
 
   red_blue = scaled_pair(pixel & two_channels, amount)
   alpha_green = scaled_pair((pixel >> 8) & two_channels, amount)
-  proof splits_into_pairs(pixel)
   proof splits_into_pairs(red_blue | (alpha_green << 8))
   red_blue | (alpha_green << 8)
 }
@@ -103,6 +102,8 @@ inline fn scaled_pair(pair: u32, amount: u8) -> u32 {
   prove pair == (pair >> 16) * 0x1_0000 + (pair & 255)
   prove product == high * 0x1_0000 + low
   proof picks_two_channels(product)
+
+  // Each half gains its own 256th, which turns a division by 256 into one by 255.
   prove ((product >> 8) & two_channels) == high / 256 * 0x1_0000 + low / 256
   proof picks_two_channels(product + ((product >> 8) & two_channels))
   ((product + ((product >> 8) & two_channels)) >> 8) & two_channels
