@@ -139,6 +139,27 @@ test "the highest speed and the longest skip don't overflow" {
   expect screen.status(message) == :gone and screen.next_field().parity == :bottom
 }
 
+test "a ticker gets through the longest skip at the highest speed" {
+  var screen = Screen.new(small)
+  ticker = screen.add_lane(:crawl, whole, :per_field(999_999.999), gap: 4)
+  once = screen.add(ticker, prepared("."))
+  message = screen.add(ticker, prepared("-"), repeats: true)
+
+  // It starts 5 pixels back, and repeats every 7.
+  screen.skip_fields(0xffff_ffff)
+  expect screen.status(once) == :gone
+  expect screen.position(message) == Distance { pixels: 6, numerator: 141, denominator: 200 }
+}
+
+test "a ticker is drawn however far one field takes it" {
+  var screen = Screen.new(Format { ..small, rate: FieldRate { fields: 1, seconds: 0xffff_ffff } })
+  ticker = screen.add_lane(:crawl, whole, :per_second(1_000_000), gap: 4)
+  _ = screen.add(ticker, prepared("-"), repeats: true)
+
+  // 1,000,000 * (2^32 - 1) pixels is 3 more than a whole number of repeats.
+  expect keys(screen.next_field()) == [clear_row, [0, 0, 0, 128, 128, 128], clear_row]
+}
+
 test "each refusal says what's wrong" {
   expect "{OffScreen {}}" == "the lane's area reaches past the edge of the screen"
   expect "{DoesNotFit { needed: 7, available: 6 }}"
