@@ -5,6 +5,7 @@
 
 part proofs/belt
 
+import cost
 import ./motion { Length, Ticks }
 
 pub data Message<T: Owned + Copy> {
@@ -75,8 +76,9 @@ pub fn Belt.position(self, id: Int) -> Ticks? {
   @trips.first_where(trip => trip.message.id == id)?.travelled
 }
 
-// Moves everything along. The cost depends on how many trips start, and not on the distance.
+// Moves everything along. The cost depends on what's on the belt, and not on the distance.
 pub fn Belt.advance(edit self, distance: Length) {
+  claim cost.steps() <= 3 * (old @waiting.size + old @trips.size + @trips.size + 1)
   claim @has_moved(old self, distance)
   claim @has_moved_line(old self, distance)
   claim @has_gone_around(old self, distance)

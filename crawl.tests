@@ -160,6 +160,28 @@ test "a ticker is drawn however far one field takes it" {
   expect keys(screen.next_field()) == [clear_row, [0, 0, 0, 128, 128, 128], clear_row]
 }
 
+test "a ticker is in place after any skip" (rate: FieldRate, speed: Speed, count: u32) {
+  var screen = Screen.new(Format { ..small, rate })
+  ticker = screen.add_lane(:crawl, whole, speed, gap: 4)
+  message = screen.add(ticker, prepared("-"), repeats: true)
+  screen.skip_fields(count)
+
+  // A copy enters every 7 pixels and has left after 9. `position` is for the oldest.
+  pixel = i128(rate.fields) * 1000
+  travelled = match speed {
+    :per_second(pace) => i128(pace.units) * rate.seconds * count
+    :per_field(pace) => i128(pace.units) * rate.fields * count
+  }
+
+  oldest = if travelled < 9 * pixel {
+    travelled
+  } else {
+    2 * pixel + (travelled - 2 * pixel) % (7 * pixel)
+  }
+
+  expect screen.position(message) == if oldest > 0 { rate.distance(oldest) } else { none }
+}
+
 test "each refusal says what's wrong" {
   expect "{OffScreen {}}" == "the lane's area reaches past the edge of the screen"
   expect "{DoesNotFit { needed: 7, available: 6 }}"
