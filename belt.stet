@@ -100,6 +100,18 @@ pub fn Belt.advance(edit self, distance: Length) {
   @trips.retain(trip => not trip.has_crossed(length))
 
   @next_position += distance
+  @next_position -= skip_rounds(edit @waiting, @gap, @next_position - length)
+  proof each_has_room(old @waiting.items(), @gap)
+  prove @has_gone_around(old self, distance) by {
+    skipping_keeps_in_step(old self, distance, old @next_position + distance - @next_position)
+  }
+
+  // Only what's left of this round can cross unseen. Each turn after that adds a trip.
+  spec var unseen = @waiting.size
+  prove is_within_turns(@next_position - length, @waiting.items(), unseen, @gap) by {
+    unfold is_within_turns(@next_position - length, @waiting.items(), unseen, @gap) 1
+  }
+
   while @waiting.first() is some(next) and @next_position > next.lead {
     invariant @next_position
       <= distance + if @waiting.first() is some(first) { first.lead } else { 0 }
@@ -125,15 +137,28 @@ pub fn Belt.advance(edit self, distance: Length) {
 
     invariant @has_gone_around(old self, distance)
 
+    invariant unseen >= 0
+      and is_within_turns(@next_position - length, @waiting.items(), unseen, @gap)
+    invariant cost.steps() + unseen <= 3 * old @waiting.size + 2 * old @trips.size + @trips.size
+
     decreases @next_position
 
     spec line = @waiting.items()
     spec front = @next_position
+    spec under_way = @trips
     message = @waiting.pop_front() else panic("a message is waiting")
     trip = Trip { message, travelled: @next_position }
     @next_position -= message.length + @gap
     if message.repeats { @waiting.push_back(message) }
     if not trip.has_crossed(length) { @trips.push(trip) }
+
+    prove @has_entered(line[0], front)
+    prove every earlier in under_way {
+      any each in @trips { identical(each, earlier) }
+    }
+
+    proof one_turn_less(front - length, line, unseen, @gap, @waiting.items())
+    spec unseen = max(unseen - 1, 0)
 
     prove every each in line[1..] {
       @is_in_line(each, front - room_ahead(line, each.id, @gap))
@@ -148,6 +173,44 @@ pub fn Belt.advance(edit self, distance: Length) {
 
   // An idle belt doesn't save up distance, or its next message would appear in mid-screen.
   if @waiting.is_empty() { @next_position = min(@next_position, 0) }
+}
+
+// The front of the line is `beyond` past the far end of the lane. This takes the line through each
+// whole round that fits in that stretch, where nobody could see it, and returns their length.
+fn skip_rounds<T: Owned + Copy>(edit line: Deque<Message<T>>, gap: Length, beyond: Ticks) -> Ticks {
+  require gap > 0, beyond <= 1 << 102
+
+  spec before = (old line).items()
+  claim cost.steps() <= 2 * before.size
+  claim if before.size == 0 or room(before, gap) > beyond {
+    result == 0 and identical(line, old line)
+  } else {
+    identical(line.items(), repeating(before))
+      and is_whole_rounds(result - room(before, gap), room(line.items(), gap))
+      and room(before, gap) <= result <= beyond
+      and (line.size == 0 or beyond - result < room(line.items(), gap))
+  }
+
+  // A message that doesn't repeat is only in the first round.
+  var first_round: Ticks = 0, later_round: Ticks = 0
+  for done, message in line {
+    invariant 0 <= later_round <= first_round <= max(beyond, 0)
+    invariant first_round + room(before[done..], gap) == room(before, gap)
+    invariant later_round + room(repeating(before[done..]), gap) == room(repeating(before), gap)
+
+    first_round += message.length + gap
+    if first_round > beyond { return 0 }
+    if message.repeats { later_round += message.length + gap }
+  }
+
+  line.retain(message => message.repeats)
+  prove identical(line.items(), repeating(before))
+  prove first_round == room(before, gap) and later_round == room(line.items(), gap)
+  proof each_has_room(line.items(), gap)
+  prove (later_round == 0) == (line.size == 0)
+  prove later_round == 0
+    or is_whole_rounds(beyond - first_round - (beyond - first_round) % later_round, later_round)
+  if later_round == 0 { first_round } else { beyond - (beyond - first_round) % later_round }
 }
 
 fn Trip.has_crossed(self, lane_length: Length) -> Bool {
@@ -258,6 +321,26 @@ spec fn room_ahead<T: Owned + Copy>(line: [Message<T>], id: Int, gap: Length) ->
 
 spec fn room<T: Owned + Copy>(line: [Message<T>], gap: Length) -> Int {
   line.sum(message => message.length + gap)
+}
+
+spec fn repeating<T: Owned + Copy>(line: [Message<T>]) -> [Message<T>] {
+  line.filter(message => message.repeats)
+}
+
+spec fn is_whole_rounds(distance: Int, round: Int) -> Bool {
+  if round > 0 { distance % round == 0 } else { distance == 0 }
+}
+
+// The distance is less than the room that the first `turns` messages take.
+spec fn is_within_turns<T: Owned + Copy>(
+  distance: Int,
+  line: [Message<T>],
+  turns: Int,
+  gap: Length,
+) -> Bool {
+  opaque
+
+  line.size == 0 or (0 <= turns <= line.size and distance < room(line[..turns], gap))
 }
 
 spec fn Belt.round(self) -> Int { room(@waiting.items(), @gap) }

@@ -65,6 +65,28 @@ test "one long advance equals many short ones" (shapes: List<(u8, u8, Bool)>, di
   expect stepped == jumped
 }
 
+type Short = Int where 0 <= it <= 40
+
+// Steps of one tick never hold a whole round, so they check the leap's arithmetic.
+test "a leap of many rounds equals going a tick at a time" (
+  shapes: [(Short, Short, Bool); 3],
+  start: u8,
+  rest: u8,
+) {
+  messages = List.filled_by(each(1..=3), id => {
+    (lead, ink, repeats) = shapes[id]
+    message(id, lead + ink, lead, repeats)
+  })
+
+  var stepped = belt_of(messages)
+  stepped.advance(start)
+  var leaped = copy stepped
+  distance = 4 * Int(rest)
+  leaped.advance(distance)
+  for _ in 0..distance { stepped.advance(1) }
+  expect leaped == stepped
+}
+
 test "a withdrawn message that's waiting leaves no hole" {
   var belt = belt_of([message(1, 20), message(2, 30), message(3, 10)])
   belt.advance(10)

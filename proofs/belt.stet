@@ -57,3 +57,45 @@ proof fn rejoining_costs_a_round<T: Owned + Copy>(
   prove room_ahead(line[1..] + [first], first.id, gap) == room(line[1..], gap)
   one_more_round(start.place(first.id) + distance - front, start.round())
 }
+
+proof fn each_has_room<T: Owned + Copy>(line: [Message<T>], gap: Length) {
+  claim room(line, gap) >= if line.first() is some(first) { first.length + gap } else { 0 }
+  claim if every i, a in line {
+    every j, b in line { i == j or a.id != b.id }
+  } {
+    every each in line {
+      room_ahead(line, each.id, gap) + each.length + gap <= room(line, gap)
+    }
+  }
+
+  if line.size > 0 { each_has_room(line[1..], gap) }
+}
+
+proof fn skipping_keeps_in_step<T: Owned + Copy>(start: Belt<T>, distance: Int, skipped: Int) {
+  spec line = start.waiting.items()
+  claim if every each in line { each.repeats } {
+    identical(repeating(line), line)
+      and if start.round() > 0
+          and (skipped == 0 or (skipped - start.round()) % start.round() == 0) {
+            start.is_in_step(line, start.next_position + distance - skipped, start.gap, distance)
+          }
+  }
+
+  one_more_round(skipped - start.round(), start.round())
+}
+
+proof fn one_turn_less<T: Owned + Copy>(
+  beyond: Int,
+  line: [Message<T>],
+  turns: Int,
+  gap: Length,
+  next: [Message<T>],
+) {
+  require line.size > 0, is_within_turns(beyond, line, turns, gap)
+  require identical(next, line[1..]) or identical(next, line[1..] + [line[0]])
+
+  claim turns > 0 or beyond < 0
+  claim is_within_turns(beyond - line[0].length - gap, next, max(turns - 1, 0), gap)
+
+  prove if turns > 0 { identical(next[..turns - 1], line[..turns][1..]) }
+}
