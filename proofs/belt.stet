@@ -80,8 +80,6 @@ proof fn skipping_keeps_in_step<T: Owned + Copy>(start: Belt<T>, distance: Int, 
             start.is_in_step(line, start.next_position + distance - skipped, start.gap, distance)
           }
   }
-
-  one_more_round(skipped - start.round(), start.round())
 }
 
 proof fn one_turn_less<T: Owned + Copy>(
@@ -96,6 +94,4 @@ proof fn one_turn_less<T: Owned + Copy>(
 
   claim turns > 0 or beyond < 0
   claim is_within_turns(beyond - line[0].length - gap, next, max(turns - 1, 0), gap)
-
-  prove if turns > 0 { identical(next[..turns - 1], line[..turns][1..]) }
 }
