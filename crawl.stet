@@ -103,6 +103,11 @@ pub type Screen {
   claim every pub method except [set_speed] {
     every i, earlier in old @lanes { @lanes.get(i)?.speed == earlier.speed }
   }
+  // No other call changes whose turn it is, or a field that's waiting to be mixed.
+  claim every pub method except [draw_field, skip_fields] { @fields_elapsed == old @fields_elapsed }
+  claim every pub method except [draw_field] {
+    identical(@top, old @top) and identical(@bottom, old @bottom)
+  }
 
 pub fn Screen.new(format: Format) -> Screen {
   claim result.format == format and result.lanes.size == 0 and result.fields_elapsed == 0
