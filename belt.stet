@@ -82,6 +82,7 @@ pub fn Belt.advance(edit self, distance: Length) {
   claim @has_moved(old self, distance)
   claim @has_moved_line(old self, distance)
   claim @has_gone_around(old self, distance)
+  claim @has_no_holes(old self, distance) and @is_ready_if_empty(old self, distance)
   claim every trip in @trips { (old self).leads_to(trip, distance) }
   claim every id: Int {
     if @holds(id) { (old self).holds(id) }
@@ -136,6 +137,8 @@ pub fn Belt.advance(edit self, distance: Length) {
     }
 
     invariant @has_gone_around(old self, distance)
+    invariant (old self).is_closed_up(@trips, @next_position, distance)
+    invariant (old self).keeps_its_end(@waiting.items(), @next_position, distance)
 
     invariant unseen >= 0
       and is_within_turns(@next_position - length, @waiting.items(), unseen, @gap)
@@ -158,6 +161,8 @@ pub fn Belt.advance(edit self, distance: Length) {
     }
 
     proof one_turn_less(front - length, line, unseen, @gap, @waiting.items())
+    proof entering_leaves_no_hole(old self, under_way, line[0], front, @trips, distance)
+    proof entering_keeps_the_end(old self, line, front, @waiting.items(), distance)
     spec unseen = max(unseen - 1, 0)
 
     prove every each in line[1..] {
@@ -399,6 +404,25 @@ spec fn Belt.is_in_step(self, line: [Message<T>], front: Int, gap: Length, dista
     position = front - room_ahead(line, message.id, gap)
     message.repeats and (@place(message.id) + distance - position) % @round() == 0
   }
+}
+
+// Behind the message that was first in line, each one is exactly the gap behind another, or else
+// that one's place is past the end of the lane. So no copy of a message that repeats is missing.
+pub spec fn Belt.has_no_holes(self, before: Belt<T>, distance: Int) -> Bool {
+  (every trip in @trips { before.is_close_behind(@trips, trip.travelled, distance) })
+    and (@waiting.size == 0 or before.is_close_behind(@trips, @next_position, distance))
+}
+
+spec fn Belt.is_close_behind(self, trips: [Trip<T>], position: Int, distance: Int) -> Bool {
+  position >= @next_position + distance
+    or position + @gap >= @length
+    or any ahead in trips { ahead.tail() == position + @gap }
+}
+
+// If the line has run out, the next message will start from the edge, or exactly the gap behind the
+// last one if that's further back.
+pub spec fn Belt.is_ready_if_empty(self, before: Belt<T>, distance: Int) -> Bool {
+  @waiting.size > 0 or @next_position == min(before.next_position + distance - before.round(), 0)
 }
 
 // A trip was under way already, or else its message was waiting and has slid in from the edge.

@@ -173,6 +173,8 @@ internal spec fn Lane.has_moved(self, before: Lane, fields: Int) -> Bool {
   @belt.has_moved(before.belt, distance)
     and @belt.has_moved_line(before.belt, distance)
     and @belt.has_gone_around(before.belt, distance)
+    and @belt.has_no_holes(before.belt, distance)
+    and @belt.is_ready_if_empty(before.belt, distance)
     and every trip in @belt.trips { before.belt.leads_to(trip, distance) }
 }
 

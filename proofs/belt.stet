@@ -95,3 +95,53 @@ proof fn one_turn_less<T: Owned + Copy>(
   claim turns > 0 or beyond < 0
   claim is_within_turns(beyond - line[0].length - gap, next, max(turns - 1, 0), gap)
 }
+
+// There are no holes among the trips, or between them and the front of the line.
+spec fn Belt.is_closed_up(self, trips: [Trip<T>], front: Int, distance: Int) -> Bool {
+  opaque
+
+  (every trip in trips { @is_close_behind(trips, trip.travelled, distance) })
+    and @is_close_behind(trips, front, distance)
+}
+
+proof fn entering_leaves_no_hole<T: Owned + Copy>(
+  start: Belt<T>,
+  trips: [Trip<T>],
+  message: Message<T>,
+  front: Int,
+  next: [Trip<T>],
+  distance: Int,
+) {
+  require start.is_closed_up(trips, front, distance)
+  require if front >= start.length + message.length {
+    identical(next, trips)
+  } else {
+    next.last() is some(trip)
+      and identical(next, trips + [trip])
+      and trip.travelled == front
+      and trip.message.length == message.length
+  }
+
+  claim start.is_closed_up(next, front - message.length - start.gap, distance)
+}
+
+// The back of the line has moved by `distance`, unless a message can rejoin it.
+spec fn Belt.keeps_its_end(self, line: [Message<T>], front: Int, distance: Int) -> Bool {
+  opaque
+
+  (any message in line { message.repeats })
+    or front - room(line, @gap) == @next_position + distance - @round()
+}
+
+proof fn entering_keeps_the_end<T: Owned + Copy>(
+  start: Belt<T>,
+  line: [Message<T>],
+  front: Int,
+  next: [Message<T>],
+  distance: Int,
+) {
+  require line.size > 0, start.keeps_its_end(line, front, distance)
+  require identical(next, if line[0].repeats { line[1..] + [line[0]] } else { line[1..] })
+
+  claim start.keeps_its_end(next, front - line[0].length - start.gap, distance)
+}
