@@ -172,11 +172,11 @@ pub fn Screen.add(
       and added.id == result.serial
       and added.repeats == repeats
       and identical(added.content.strip, old text)
-      and added.content.color == color.pixel()
+      and added.content.color == color
   }
 
   serial = @messages_added
-  @lane(to.index).add(serial, Look { strip: text, color: color.pixel() }, repeats)
+  @lane(to.index).add(serial, Look { strip: text, color }, repeats)
   @messages_added += 1
   MessageId { lane: to.index, serial }
 }
@@ -319,6 +319,9 @@ spec fn shows(drawn: Field, lanes: [Lane]) -> Bool {
 spec fn picture(lanes: [Lane], x: Int, y: Int) -> Pixel {
   // Nothing covers the video, except in a lane that has a visible message.
   claim result == 0 or any each in lanes { each.area.has(x, y) and each.belt.trips.size > 0 }
+
+  // No channel is above the key, so mixing can't carry one channel into another.
+  claim pixels.is_premultiplied(result)
 
   last = lanes.last() else return 0
   last.pixel(last.belt.trips, x, y, picture(lanes[..lanes.size - 1], x, y))

@@ -3,7 +3,7 @@
 import ./belt { Belt, Message, Trip }
 import ./field { Dimension, Field, Motion, Placement }
 import ./motion { Distance, FieldRate, Speed, Ticks, farthest }
-import ./pixels { Pixel }
+import ./pixels { Color, Pixel, is_premultiplied }
 import ./span { Span }
 import ./strip { Strip }
 
@@ -23,7 +23,7 @@ DoesNotFit is Shown {
   }
 }
 
-internal data Look { strip: Frozen<Strip>, color: Pixel }
+internal data Look { strip: Frozen<Strip>, color: Color }
 
 internal type Lane {
   pub readonly motion: Motion,
@@ -107,7 +107,8 @@ internal fn Lane.draw(self, edit field: Field) {
     }
 
     look = trip.message.content
-    field.paint(look.strip, look.color, @placement(look.strip, trip.travelled), columns, rows)
+    at = @placement(look.strip, trip.travelled)
+    field.paint(look.strip, look.color.pixel(), at, columns, rows)
   }
 }
 
@@ -181,12 +182,13 @@ internal spec fn Lane.has_moved(self, before: Lane, fields: Int) -> Bool {
 // What those trips make of the frame's pixel at (x, y). They only reach the lane's own area.
 internal spec fn Lane.pixel(self, trips: [Trip<Look>], x: Int, y: Int, under: Pixel) -> Pixel {
   claim if not @area.has(x, y) { result == under }
+  claim if is_premultiplied(under) { is_premultiplied(result) }
 
   trip = trips.last() else return under
   if not @area.has(x, y) { return under }
   look = trip.message.content
   earlier = @pixel(trips[..trips.size - 1], x, y, under)
-  @strip_pixel(look.strip, look.color, trip.travelled, x, y, earlier)
+  @strip_pixel(look.strip, look.color.pixel(), trip.travelled, x, y, earlier)
 }
 
 // A strip's front is `travelled` from the right of a crawl or the bottom of a roll, rounded down to

@@ -15,6 +15,7 @@ pub fn Color.pixel(self) -> Pixel {
   claim channel(result, 2) == share(@red, @alpha)
   claim channel(result, 1) == share(@green, @alpha)
   claim channel(result, 0) == share(@blue, @alpha)
+  claim is_premultiplied(result)
 
   scaled(0xff00_0000 | (u32(@red) << 16) | (u32(@green) << 8) | u32(@blue), @alpha)
 }
@@ -115,6 +116,7 @@ pub spec fn painted(near: u8, far: u8, phase: Phase, color: Pixel, under: Pixel)
   opaque
 
   claim if near == 0 and far == 0 { result == under }
+  claim if is_premultiplied(color) and is_premultiplied(under) { is_premultiplied(result) }
 
   over(scaled(color, between(near, far, phase)), under)
 }
@@ -140,6 +142,6 @@ spec fn channel(pixel: Pixel, index: Int) -> Int {
 // It's `amount / 255` of a level, to the nearest.
 spec fn share(level: Int, amount: Int) -> Int { (level * amount + 127) / 255 }
 
-spec fn is_premultiplied(pixel: Pixel) -> Bool {
+pub spec fn is_premultiplied(pixel: Pixel) -> Bool {
   every c in 0..3 { channel(pixel, c) <= channel(pixel, 3) }
 }
