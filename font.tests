@@ -1,3 +1,4 @@
+import tasks
 import ./span { Span }
 
 // "a" is a dot, "b" is a bar on the second row, and "j" hangs out on both sides of its advance.
@@ -50,6 +51,14 @@ test "a strip can be as large as the limit, and no larger" {
   var font = small_font(FontLimits { strip_bytes: Int(strip_bytes(4, 2)) })
   expect font.prepare("aa") succeeds
   expect font.prepare("a ") fails :too_large
+}
+
+test "a text with too many lines is refused before it fills the memory" {
+  text = "\n".repeat(1_000_000)
+  expect tasks.isolated(limits: tasks.Limits { memory: 4 << 20 }, () => {
+    var font = small_font(FontLimits { strip_bytes: 1 << 16 })
+    font.prepare(text).height
+  }) fails TextError.too_large
 }
 
 test "glyphs that don't fit their own size, or the line, are refused" {
