@@ -61,6 +61,25 @@ test "a text with too many lines is refused before it fills the memory" {
   }) fails TextError.too_large
 }
 
+type Few = Int where 0 <= it < 4
+type Doublings = Int where 0 <= it <= 17
+
+test "any text takes a few times the limit at most" (height: Few, width: Few, lines: Doublings) {
+  limit = 1 << 16
+  text = "{" ".repeat(width)}{each("\n", "\r\n")}".repeat(1 << lines)
+  is_accepted = tasks.isolated(limits: tasks.Limits { memory: text.size + 16 * limit }, () => {
+    space = Glyph { width: 0, height: 0, coverage: [], advance: 1 }
+    var font =
+      Font.new(u16(height), Map.of_pairs([(' ', space)]), FontLimits { strip_bytes: limit })
+    _ = font.prepare(text) catch :too_large { return false }
+    true
+  })
+
+  // A text that fits is accepted, unless it only does because its lines have no height.
+  if strip_bytes(width, max(height, 1) << lines) <= limit { expect is_accepted }
+  if strip_bytes(width, height << lines) > limit { expect not is_accepted }
+}
+
 test "glyphs that don't fit their own size, or the line, are refused" {
   dot = Glyph { width: 1, height: 1, coverage: [255], advance: 1 }
   expect Font.new(2, Map.of_pairs([('x', Glyph { ..dot, width: 2 })])) fails :wrong_coverage_size(
