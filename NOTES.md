@@ -24,5 +24,6 @@
 - A crawl's strip is centered from top to bottom. A roll's sits left, center or right, as its lines do.
 - Lanes may overlap, and the later one is on top. They have no background, and can't be moved or removed.
 - Text is set left to right, a character at a time, with no kerning. Ink may overhang sideways, but a glyph that reaches below its line is refused.
-- An empty text is one blank line, and a final line ending adds none.
+- An empty text is one blank line, and a final line ending adds none. A byte order mark at its start is dropped.
+- A text with more lines than the font's `strip_bytes` has room for is refused as too large, before its glyphs are looked up. For that, a line with no height counts as one row.
 - A side of a screen is at most 65,535 pixels, and a speed at most 1,000,000, so that no position can overflow.

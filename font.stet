@@ -105,6 +105,10 @@ pub fn Font.prepare(edit self, text: Str, align: Align = :center) -> Frozen<Stri
 }
 
 fn Typeface.draw(self, text: Str, align: Align) -> Strip fails TextError {
+  // Listing the lines takes memory too, even if they have no height, so their number comes first.
+  rows = Size.of(i128(text.count("\n")) * max(@line_height, 1)) else fail :too_large
+  if strip_bytes(0, rows) > @limits.strip_bytes { fail :too_large }
+
   var lines = text.lines().map(line => @measure(line))
   if lines.is_empty() { lines.push(@measure("")) }
 
