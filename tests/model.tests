@@ -109,3 +109,40 @@ test "each call reaches the lane that it names, and no other" {
 
   expect show.screen.status(show.messages[3]) == :visible
 }
+
+// A glyph's width, its rows of ink, its advance, its left and its top.
+type Shape = (Few, [[u8; 5]; 2], Few, Few, Bool)
+
+fn glyph_of(shape: Shape) -> Glyph {
+  (width, rows, advance, left, is_low) = shape
+  Glyph {
+    width: u16(width),
+    height: 2,
+    coverage: concat([rows[0][..width], rows[1][..width]]),
+    advance: u16(advance),
+    left: i16(left - 3),
+    top: u16(Int(is_low)),
+  }
+}
+
+type Picks = List<Few> where it.size <= 8
+
+test "any font's text is set as the model sets it" (shapes: [Shape; 3], picks: Picks, to: Align) {
+  set_time_limit(120s)
+
+  // The characters take one, two and four bytes, and the last has no glyph.
+  pieces: List<Text> = ["a", "é", "😀", "\n", "\r\n", "\t"]
+  glyphs = Map.of_pairs(List.filled_by(3, i => (pieces[i].char_list()[0], glyph_of(shapes[i]))))
+  var show = Twins.new(Format { width: 48, height: 30, rate }, 3, glyphs)
+  show.add_lane(:roll, Area { left: 0, top: 0, width: 48, height: 30 }, :per_field(28), 1)
+  show.add(
+    0,
+    picks.map(pick => pieces[pick]).join(""),
+    to,
+    Color { red: 1, green: 2, blue: 3 },
+    false,
+  )
+  show.draw_field()
+  show.set_speed(0, :per_field(0))
+  show.draw_field()
+}
