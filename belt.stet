@@ -137,6 +137,8 @@ pub fn Belt.advance(edit self, distance: Length) {
     }
 
     invariant @has_gone_around(old self, distance)
+
+    // Each message enters right behind the one before, until the line runs out.
     invariant (old self).is_closed_up(@trips, @next_position, distance)
     invariant (old self).keeps_its_end(@waiting.items(), @next_position, distance)
 
@@ -155,6 +157,7 @@ pub fn Belt.advance(edit self, distance: Length) {
     if message.repeats { @waiting.push_back(message) }
     if not trip.has_crossed(length) { @trips.push(trip) }
 
+    // These two keep the search for a proof of the invariants short.
     prove @has_entered(line[0], front)
     prove every earlier in under_way {
       any each in @trips { identical(each, earlier) }
@@ -209,12 +212,14 @@ fn skip_rounds<T: Owned + Copy>(edit line: Deque<Message<T>>, gap: Length, beyon
   }
 
   line.retain(message => message.repeats)
+
   prove identical(line.items(), repeating(before))
   prove first_round == room(before, gap) and later_round == room(line.items(), gap)
   proof each_has_room(line.items(), gap)
   prove (later_round == 0) == (line.size == 0)
   prove later_round == 0
     or is_whole_rounds(beyond - first_round - (beyond - first_round) % later_round, later_round)
+
   if later_round == 0 { first_round } else { beyond - (beyond - first_round) % later_round }
 }
 
@@ -334,18 +339,6 @@ spec fn repeating<T: Owned + Copy>(line: [Message<T>]) -> [Message<T>] {
 
 spec fn is_whole_rounds(distance: Int, round: Int) -> Bool {
   if round > 0 { distance % round == 0 } else { distance == 0 }
-}
-
-// The distance is less than the room that the first `turns` messages take.
-spec fn is_within_turns<T: Owned + Copy>(
-  distance: Int,
-  line: [Message<T>],
-  turns: Int,
-  gap: Length,
-) -> Bool {
-  opaque
-
-  line.size == 0 or (0 <= turns <= line.size and distance < room(line[..turns], gap))
 }
 
 spec fn Belt.round(self) -> Int { room(@waiting.items(), @gap) }

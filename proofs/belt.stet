@@ -82,6 +82,18 @@ proof fn skipping_keeps_in_step<T: Owned + Copy>(start: Belt<T>, distance: Int, 
   }
 }
 
+// The distance is less than the room that the first `turns` messages take.
+spec fn is_within_turns<T: Owned + Copy>(
+  distance: Int,
+  line: [Message<T>],
+  turns: Int,
+  gap: Length,
+) -> Bool {
+  opaque
+
+  line.size == 0 or (0 <= turns <= line.size and distance < room(line[..turns], gap))
+}
+
 proof fn one_turn_less<T: Owned + Copy>(
   beyond: Int,
   line: [Message<T>],
