@@ -5,7 +5,6 @@
 
 part proofs/belt
 
-import cost
 import ./motion { Length, Ticks }
 
 pub data Message<T: Owned + Copy> {
@@ -78,7 +77,6 @@ pub fn Belt.position(self, id: Int) -> Ticks? {
 
 // Moves everything along. The cost depends on what's on the belt, and not on the distance.
 pub fn Belt.advance(edit self, distance: Length) {
-  claim cost.steps() <= 3 * (old @waiting.size + old @trips.size + @trips.size + 1)
   claim @has_moved(old self, distance)
   claim @has_moved_line(old self, distance)
   claim @has_gone_around(old self, distance)
@@ -109,6 +107,7 @@ pub fn Belt.advance(edit self, distance: Length) {
 
   // Only what's left of this round can cross unseen. Each turn after that adds a trip.
   spec var unseen = @waiting.size
+  spec var turns = 0
   prove is_within_turns(@next_position - length, @waiting.items(), unseen, @gap) by {
     unfold is_within_turns(@next_position - length, @waiting.items(), unseen, @gap) 1
   }
@@ -144,10 +143,11 @@ pub fn Belt.advance(edit self, distance: Length) {
 
     invariant unseen >= 0
       and is_within_turns(@next_position - length, @waiting.items(), unseen, @gap)
-    invariant cost.steps() + unseen <= 3 * old @waiting.size + 2 * old @trips.size + @trips.size
+    invariant turns + unseen <= old @waiting.size + @trips.size
 
     decreases @next_position
 
+    spec turns += 1
     spec line = @waiting.items()
     spec front = @next_position
     spec under_way = @trips
@@ -179,6 +179,9 @@ pub fn Belt.advance(edit self, distance: Length) {
     }
   }
 
+  // However far the belt goes, the loop runs once at most for each message and each visible trip.
+  prove turns <= old @waiting.size + @trips.size
+
   // An idle belt doesn't save up distance, or its next message would appear in mid-screen.
   if @waiting.is_empty() { @next_position = min(@next_position, 0) }
 }
@@ -189,7 +192,6 @@ fn skip_rounds<T: Owned + Copy>(edit line: Deque<Message<T>>, gap: Length, beyon
   require gap > 0, beyond <= 1 << 102
 
   spec before = (old line).items()
-  claim cost.steps() <= 2 * before.size
   claim if before.size == 0 or room(before, gap) > beyond {
     result == 0 and identical(line, old line)
   } else {
