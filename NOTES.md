@@ -1,11 +1,7 @@
 # Notes
 
 ## Open questions
-- What does withdrawing a visible message change, if it finishes its trip anyway? Here a message may repeat, as a ticker's do, and withdrawing it stops further trips. For one that doesn't repeat, nothing changes.
-- Which pixel format does the mixer want? Fields are 8-bit RGB with a premultiplied key. Softening and mixing work on those values as they are, with no gamma conversion, so "as bright" below means the same total of key values.
-- Should the fields have the same light, and not just the same key? A white one-row stroke is 128 in one field and 64 + 64 in the other. Over black, at a gamma of 2.4, that's 2.6 times the light in the first, so its flicker is reduced and not removed. Evening that out needs a mixer that works in linear light, or keys that are corrected for one known background.
-- Is a message "already visible" before any of its ink has been drawn? Here it is, once its first ink has passed the lane's edge, so withdrawing it then lets it cross the whole screen though nobody has seen it. That lasts one field for a roll at 1 pixel a field, whose first row is in the other field. It lasts longer for faint ink in a slow or stopped lane, and through any `skip_fields`, so withdraw before you skip. The alternative is to cancel a message until a field has shown it, which makes `status` depend on which fields were drawn.
-- Will one program run several screens, such as HD and SD? A screen can't tell another's ids from its own, so `withdraw` with the wrong screen's id silently cancels whichever message has that number. To catch that, `Screen.new` would need a name from its caller.
+None.
 
 ## Rules that must always hold
 1. Drawing a field never changes the other field's rows.
@@ -15,18 +11,28 @@
 5. A thin stroke is as bright in one field as in the other, unless the lane's edge cuts it.
 6. Messages slide in from the edge, in order, and never run into each other.
 7. A reused strip looks just like a freshly prepared one.
-8. A waiting message gets on the air in its turn, unless it's withdrawn or its lane is held still.
+8. A waiting message gets on the air in its turn, unless it's withdrawn, its deadline goes by or its lane is held still. Only sending next and correcting may put that turn off.
 9. No font, text, lane or speed can make drawing panic, and no speed or skip can make it hang.
+10. No trip starts in words that have been replaced, after its message's deadline, or beyond its number of trips.
+11. No edit or deadline moves, changes or removes a copy that's on the screen.
+12. Skipping fields leaves every message just as drawing them would.
 
 ## Other rules
 - A message becomes visible when its first ink has passed the lane's edge, in a field that was drawn or skipped. Leading spaces and blank lines don't count. That first ink may be too faint to see, or fall in the other field's rows.
 - A message added to an idle lane starts at the edge, and has moved by one field's distance in the next field.
 - A message that repeats rejoins the line as it enters, so a short one can be on the screen several times, and a new one waits for a round of the others. Withdrawing it lets every visible copy finish.
 - When a waiting message is withdrawn, those behind it close up. Withdrawing one that's gone does nothing.
+- If sending next, a withdrawal or a deadline changes who is first in line, the new first starts from the edge, or the gap behind the last to enter if that's further back.
+- Sending next the message that's already first doesn't move it, but keeps it ahead of any that are sent next later.
+- A corrected message that's first in line keeps its position, and moves back only as far as keeps its new ink from being past the edge.
+- An edit of a message that isn't in line is refused for that, even if its strip doesn't fit either.
+- If `add` is given a number of trips, that decides, whatever `repeats` says.
+- A deadline may be any Int, and a negative one has already gone by. A strip that doesn't fit is refused even if its deadline has gone by.
 - The gap is at least 1 pixel, and 32 by default. It's measured between strips, so in a roll the lines of two messages are two rows further apart than that.
 - A crawl's strip is centered from top to bottom. A roll's sits left, center or right, as its lines do.
 - Lanes may overlap, and the later one is on top. They have no background, and can't be moved or removed.
 - Text is set left to right, a character at a time, with no kerning. Ink may overhang sideways, but a glyph that reaches below its line is refused.
 - An empty text is one blank line, and a final line ending adds none. A byte order mark at its start is dropped.
 - A text with more lines than the font's `strip_bytes` has room for is refused as too large, before its glyphs are looked up. For that, a line with no height counts as one row.
+- Softening and mixing work on the 8-bit values as they are, with no gamma conversion, so "as bright" above means the same total of key values.
 - A side of a screen is at most 65,535 pixels, and a speed at most 1,000,000, so that no position can overflow.
