@@ -7,6 +7,8 @@ part proofs/belt
 
 import ./motion { Length, Ticks }
 
+pub type TripCount = Int where 1 <= it <= 1_000_000_000
+
 pub data Message<T: Owned + Copy> {
   id: Int,
   length: Length,

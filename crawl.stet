@@ -9,6 +9,7 @@ pub module
 // A panic takes the graphics off the air, so each index and sum in the package has to be proved.
 must only panic explicitly
 
+import ./belt
 import ./field
 import ./font
 import ./lane { Lane, Look }
@@ -37,6 +38,7 @@ pub type Speed = motion.Speed
 pub type Strip = strip.Strip
 pub type TextError = font.TextError
 pub type Thousandths = motion.Thousandths
+pub type TripCount = belt.TripCount
 
 // The width and height are those of a whole frame.
 pub data Format { width: Dimension, height: Dimension, rate: FieldRate, first_field: Parity = :top }
@@ -191,9 +193,9 @@ pub fn Screen.status(self, message: MessageId) -> Status {
     and (result is :visible) == its.belt.is_visible(message.serial)
     and (result is :gone) != its.belt.holds(message.serial)
 
-  belt = @lane(message.lane).belt
-  if belt.position(message.serial) is not none { return :visible }
-  if belt.is_waiting(message.serial) { :waiting } else { :gone }
+  its_belt = @lane(message.lane).belt
+  if its_belt.position(message.serial) is not none { return :visible }
+  if its_belt.is_waiting(message.serial) { :waiting } else { :gone }
 }
 
 // Returns how far a visible message's front has travelled from the edge where it entered. If it
@@ -202,6 +204,18 @@ pub fn Screen.position(self, message: MessageId) -> Distance? {
   claim @lanes.get(message.lane) is some(its) and its.is_position(message.serial, result)
 
   @lane(message.lane).position(message.serial)
+}
+
+// A message is in line while it has a trip still to start, even if a copy is on the screen.
+// `trips_left` counts those trips, and is none if it has no limit.
+pub data InLine { message: MessageId, trips_left: TripCount? }
+
+// Returns a lane's messages that are in line, from first to last.
+pub fn Screen.order(self, of: LaneId) -> List<InLine> {
+  @lane(of.index).belt.waiting.map(each => InLine {
+    message: MessageId { lane: of.index, serial: each.id },
+    trips_left: if each.repeats { none } else { 1 },
+  })
 }
 
 // A message that's visible finishes its trip, and doesn't repeat. One that's waiting never appears.

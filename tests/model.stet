@@ -200,6 +200,11 @@ pub fn Model.status(self, id: Int) -> Status {
   if @lanes.any(lane => lane.line.any(message => message.id == id)) { :waiting } else { :gone }
 }
 
+// Returns the ids that are in a lane's line, and how many trips each has left.
+pub fn Model.order(self, of: Int) -> List<(Int, Int?)> {
+  @lanes[of].line.map(message => (message.id, if message.repeats { none } else { 1 }))
+}
+
 // Returns the graphics for one row of the frame. Within a lane, the ink of different messages is
 // simply added, so any two that touch show up as a difference.
 pub fn Model.row(self, y: Int) -> List<Pixel> {

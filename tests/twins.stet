@@ -1,7 +1,7 @@
 // A real screen and the model, side by side. Each call goes to both, and panics if they disagree.
 
 import crawl { Align, Area, Color, Font, Format, Glyph, LaneId, MessageId, Motion, Parity, Pixel }
-import crawl { Screen, Speed }
+import crawl { InLine, Screen, Speed }
 import ./model { Message, Model }
 
 pub type Twins {
@@ -96,6 +96,12 @@ fn Twins.compare_messages(self) {
   for id, message in @messages {
     @check(@screen.status(message) == @plain.status(id), "the status of message {id}")
     @check(@screen.position(message) == @plain.position(id), "the position of message {id}")
+  }
+
+  for index, lane in @lanes {
+    order =
+      @plain.order(index).map(((id, left)) => InLine { message: @messages[id], trips_left: left })
+    @check(@screen.order(lane) == order, "the order of lane {index}")
   }
 }
 
