@@ -14,11 +14,23 @@ pub data Message<T: Owned + Copy> {
   length: Length,
   // The blank stretch at its front. Nobody can see the message until it has travelled further.
   lead: Length,
-  repeats: Bool,
+  // How many trips it has still to start, or none if it has no limit.
+  trips_left: TripCount?,
   content: T,
 } where lead <= length
 
-// One crossing of the lane. A message that repeats can be on several at once.
+// Returns the message as it rejoins the line after that many trips, or none if it has made its
+// last.
+fn Message.after_trips(take self, count: Ticks) -> Message<T>? {
+  require count > 0
+
+  left = @trips_left else return self
+  if left <= count { return none }
+  Message { ..self, trips_left: TripCount(left - count) }
+}
+
+// One crossing of the lane, with the message as it was at the start. A message that repeats can be
+// on several at once.
 pub data Trip<T: Owned + Copy> { message: Message<T>, travelled: Ticks }
 
 pub type Belt<T: Owned + Copy> {
@@ -134,7 +146,7 @@ pub fn Belt.advance(edit self, distance: Length) {
     invariant every each in old @waiting {
       position = (old self).place(each.id) + distance
       (@is_in_line(each, position) or @has_entered(each, position))
-        and if each.repeats { @is_in_line(each, @place(each.id)) }
+        and if each.repeats() { @is_in_line(each, @place(each.id)) }
     }
 
     invariant @has_gone_around(old self, distance)
@@ -156,7 +168,7 @@ pub fn Belt.advance(edit self, distance: Length) {
     message = @waiting.pop_front() else panic("a message is waiting")
     trip = Trip { message, travelled: @next_position }
     @next_position -= message.length + @gap
-    if message.repeats { @waiting.push_back(message) }
+    if message.after_trips(1) is some(again) { @waiting.push_back(again) }
     if not trip.has_crossed(length) { @trips.push(trip) }
 
     // These two keep the search for a proof of the invariants short.
@@ -193,38 +205,43 @@ pub fn Belt.advance(edit self, distance: Length) {
 fn skip_rounds<T: Owned + Copy>(edit line: Deque<Message<T>>, gap: Length, beyond: Ticks) -> Ticks {
   require gap > 0, beyond <= 1 << 102
 
-  spec before = (old line).items()
-  claim if before.size == 0 or room(before, gap) > beyond {
-    result == 0 and identical(line, old line)
-  } else {
-    identical(line.items(), repeating(before))
-      and is_whole_rounds(result - room(before, gap), room(line.items(), gap))
-      and room(before, gap) <= result <= beyond
-      and (line.size == 0 or beyond - result < room(line.items(), gap))
+  // Each pass leaves either a round of half the length or three quarters of the stretch, at most.
+  // So there are few, however many messages run out of trips on the way.
+  var skipped: Ticks = 0
+  while round_within(line, gap, beyond - skipped) is some(round) {
+    skipped += go_around(edit line, gap, (beyond - skipped) / round)
   }
 
-  // A message that doesn't repeat is only in the first round.
-  var first_round: Ticks = 0, later_round: Ticks = 0
-  for done, message in line {
-    invariant 0 <= later_round <= first_round <= max(beyond, 0)
-    invariant first_round + room(before[done..], gap) == room(before, gap)
-    invariant later_round + room(repeating(before[done..]), gap) == room(repeating(before), gap)
+  skipped
+}
 
-    first_round += message.length + gap
-    if first_round > beyond { return 0 }
-    if message.repeats { later_round += message.length + gap }
+// Returns the length of the line's next round, if it has one and that's no more than `limit`.
+fn round_within<T: Owned + Copy>(line: Deque<Message<T>>, gap: Length, limit: Ticks) -> Ticks? {
+  require gap > 0, limit <= 1 << 102
+
+  var round: Ticks = 0
+  for message in line {
+    round += message.length + gap
+    if round > limit { return none }
   }
 
-  line.retain(message => message.repeats)
+  if line.is_empty() { none } else { round }
+}
 
-  prove identical(line.items(), repeating(before))
-  prove first_round == room(before, gap) and later_round == room(line.items(), gap)
-  proof each_has_room(line.items(), gap)
-  prove (later_round == 0) == (line.size == 0)
-  prove later_round == 0
-    or is_whole_rounds(beyond - first_round - (beyond - first_round) % later_round, later_round)
+// Takes the line through that many rounds, and returns their length. A message is only in as many
+// of them as it has trips left.
+fn go_around<T: Owned + Copy>(edit line: Deque<Message<T>>, gap: Length, rounds: Ticks) -> Ticks {
+  require rounds > 0
 
-  if later_round == 0 { first_round } else { beyond - (beyond - first_round) % later_round }
+  var distance: Ticks = 0
+  for _ in 0..line.size {
+    message = line.pop_front() else panic("a message is waiting")
+    trips = if message.trips_left is some(left) { min(left, rounds) } else { rounds }
+    distance += trips * (message.length + gap)
+    if message.after_trips(rounds) is some(again) { line.push_back(again) }
+  }
+
+  distance
 }
 
 fn Trip.has_crossed(self, lane_length: Length) -> Bool {
@@ -288,8 +305,10 @@ spec fn Belt.has_no_stray_copies(self) -> Bool {
     }
 }
 
+pub spec fn Message.repeats(self) -> Bool { @trips_left != 1 }
+
 spec fn Message.can_be_beside(self, other: Message<T>) -> Bool {
-  @id != other.id or (@repeats and identical(self, other))
+  @id != other.id or (@repeats() and identical(self, other))
 }
 
 // These say where a message is.
@@ -308,7 +327,7 @@ spec fn Belt.is_in_line(self, message: Message<T>, position: Int) -> Bool {
 
 // It's on a trip at that position, unless that's past the end of the lane.
 spec fn Belt.has_entered(self, message: Message<T>, position: Int) -> Bool {
-  if position >= @length + message.length { return message.repeats or not @holds(message.id) }
+  if position >= @length + message.length { return message.repeats() or not @holds(message.id) }
   position > message.lead and any trip in @trips {
     identical(trip.message, message) and trip.travelled == position
   }
@@ -338,7 +357,7 @@ spec fn room<T: Owned + Copy>(line: [Message<T>], gap: Length) -> Int {
 }
 
 spec fn repeating<T: Owned + Copy>(line: [Message<T>]) -> [Message<T>] {
-  line.filter(message => message.repeats)
+  line.filter(message => message.repeats())
 }
 
 spec fn is_whole_rounds(distance: Int, round: Int) -> Bool {
@@ -383,14 +402,14 @@ pub spec fn Belt.has_moved(self, before: Belt<T>, distance: Int) -> Bool {
 pub spec fn Belt.has_moved_line(self, before: Belt<T>, distance: Int) -> Bool {
   every message in before.waiting {
     @is_at(message, before.place(message.id) + distance)
-      and if message.repeats { @is_in_line(message, @place(message.id)) }
+      and if message.repeats() { @is_in_line(message, @place(message.id)) }
   }
 }
 
 // If all the messages in line repeat, each has gone exactly `distance` further, less a whole number
 // of rounds. So a ticker doesn't drift from one round to the next.
 pub spec fn Belt.has_gone_around(self, before: Belt<T>, distance: Int) -> Bool {
-  if before.round() <= 0 or any message in before.waiting { not message.repeats } { return true }
+  if before.round() <= 0 or any message in before.waiting { not message.repeats() } { return true }
   before.is_in_step(@waiting.items(), @next_position, @gap, distance)
 }
 
@@ -399,7 +418,7 @@ spec fn Belt.is_in_step(self, line: [Message<T>], front: Int, gap: Length, dista
 
   @round() > 0 and room(line, gap) == @round() and every message in line {
     position = front - room_ahead(line, message.id, gap)
-    message.repeats and (@place(message.id) + distance - position) % @round() == 0
+    message.repeats() and (@place(message.id) + distance - position) % @round() == 0
   }
 }
 

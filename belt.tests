@@ -1,6 +1,8 @@
-fn message(id: Int, length: Int, lead: Int = 0, repeats: Bool = false) -> Message<Bool> {
-  Message { id, length, lead, repeats, content: true }
+fn message(id: Int, length: Int, lead: Int = 0, trips: Int? = 1) -> Message<Bool> {
+  Message { id, length, lead, trips_left: trips.map(count => TripCount(count)), content: true }
 }
+
+type FewTrips = Int where 1 <= it <= 12
 
 // A lane of 100 ticks, with 5 between messages.
 fn belt_of(messages: [Message<Bool>]) -> Belt<Bool> {
@@ -48,15 +50,25 @@ test "a message is waiting until its blank front has passed the edge" {
 }
 
 test "a message that repeats goes to the back of the line as it enters" {
-  var belt = belt_of([message(1, 20, repeats: true), message(2, 10)])
+  var belt = belt_of([message(1, 20, trips: none), message(2, 10)])
   belt.advance(70)
   expect belt.positions() == [(1, 70), (2, 45), (1, 30), (1, 5)]
 }
 
-test "one long advance equals many short ones" (shapes: List<(u8, u8, Bool)>, distances: List<u8>) {
+test "a message rejoins the line until it has started its trips" {
+  var belt = belt_of([message(1, 20, trips: 3), message(2, 10, trips: 2)])
+  belt.advance(110)
+  expect belt.positions() == [(1, 110), (2, 85), (1, 70), (2, 45), (1, 30)]
+  expect belt.waiting.is_empty()
+}
+
+test "one long advance equals many short ones" (
+  shapes: List<(u8, u8, FewTrips?)>,
+  distances: List<u8>,
+) {
   messages = List.filled_by(shapes.size, id => {
-    (lead, rest, repeats) = shapes[id]
-    message(id, Int(lead) + rest, lead, repeats)
+    (lead, rest, trips) = shapes[id]
+    message(id, Int(lead) + rest, lead, trips)
   })
 
   var stepped = belt_of(messages), jumped = belt_of(messages)
@@ -69,13 +81,13 @@ type Short = Int where 0 <= it <= 40
 
 // Steps of one tick never hold a whole round, so they check the leap's arithmetic.
 test "a leap of many rounds equals going a tick at a time" (
-  shapes: [(Short, Short, Bool); 3],
+  shapes: [(Short, Short, FewTrips?); 3],
   start: u8,
   rest: u8,
 ) {
   messages = List.filled_by(each(1..=3), id => {
-    (lead, ink, repeats) = shapes[id]
-    message(id, lead + ink, lead, repeats)
+    (lead, ink, trips) = shapes[id]
+    message(id, lead + ink, lead, trips)
   })
 
   var stepped = belt_of(messages)
@@ -96,7 +108,7 @@ test "a withdrawn message that's waiting leaves no hole" {
 }
 
 test "a withdrawn message that's visible finishes its trips, and starts no more" {
-  var belt = belt_of([message(1, 20, repeats: true)])
+  var belt = belt_of([message(1, 20, trips: none)])
   belt.advance(30)
   belt.withdraw(1)
   belt.advance(89)

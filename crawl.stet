@@ -152,13 +152,15 @@ fn Screen.lane(self, index: Size) -> edit Lane {
 }
 
 // Puts a message at the back of a lane's line. One that repeats rejoins the line each time that it
-// enters.
+// enters. If you give a number of `trips`, it does so until it has started that many, whatever
+// `repeats` says.
 pub fn Screen.add(
   edit self,
   to: LaneId,
   take text: Frozen<Strip>,
   color: Color = pixels.white,
   repeats: Bool = false,
+  trips: TripCount? = none,
 ) -> MessageId fails DoesNotFit {
   claim @has_same_trips(old self)
   claim if succeeds { @status(result) == :waiting }
@@ -172,13 +174,14 @@ pub fn Screen.add(
       and @lanes[to.index].belt.has_one_more((old @lanes)[to.index].belt)
       and @lanes[to.index].belt.waiting.last() is some(added)
       and added.id == result.serial
-      and added.repeats == repeats
+      and added.trips_left == if trips is none and not repeats { 1 } else { trips }
       and identical(added.content.strip, old text)
       and added.content.color == color
   }
 
   serial = @messages_added
-  @lane(to.index).add(serial, Look { strip: text, color }, repeats)
+  @lane(to.index)
+    .add(serial, Look { strip: text, color }, if repeats { trips } else { trips else 1 })
   @messages_added += 1
   MessageId { lane: to.index, serial }
 }
@@ -214,7 +217,7 @@ pub data InLine { message: MessageId, trips_left: TripCount? }
 pub fn Screen.order(self, of: LaneId) -> List<InLine> {
   @lane(of.index).belt.waiting.map(each => InLine {
     message: MessageId { lane: of.index, serial: each.id },
-    trips_left: if each.repeats { none } else { 1 },
+    trips_left: each.trips_left,
   })
 }
 

@@ -1,6 +1,6 @@
 // A part of the screen that messages cross at one speed.
 
-import ./belt { Belt, Message, Trip }
+import ./belt { Belt, Message, Trip, TripCount }
 import ./field { Dimension, Field, Motion, Placement }
 import ./motion { Distance, FieldRate, Speed, Ticks, farthest }
 import ./pixels { Color, Pixel, is_premultiplied }
@@ -55,7 +55,7 @@ internal fn Lane.new(
   Lane { motion, area, rate, speed, belt }
 }
 
-internal fn Lane.add(edit self, id: Int, take look: Look, repeats: Bool) fails DoesNotFit {
+internal fn Lane.add(edit self, id: Int, take look: Look, trips: TripCount?) fails DoesNotFit {
   proved require not @belt.holds(id)
 
   strip = look.strip
@@ -69,7 +69,7 @@ internal fn Lane.add(edit self, id: Int, take look: Look, repeats: Bool) fails D
     id,
     length: @rate.ticks(length),
     lead: @rate.ticks(lead),
-    repeats,
+    trips_left: trips,
     content: look,
   })
 }

@@ -116,7 +116,7 @@ spec fn is_at(screen: Screen, id: MessageId, added: Message<Look>?, position: In
   screen.lane_of(id) is some(its)
     and added is some(message)
     and id.has_serial(message.id)
-    and not message.repeats
+    and not message.repeats()
     and lane.is_measured(message, its.motion, its.area, its.rate)
     and its.belt.is_at(message, position)
 }

@@ -48,7 +48,7 @@ proof fn rejoining_costs_a_round<T: Owned + Copy>(
 
   spec first = line[0]
   claim if start.is_in_step(line, front, gap, distance) {
-    first.repeats
+    first.repeats()
       and start.is_in_step(line[1..] + [first], front - first.length - gap, gap, distance)
   }
 
@@ -73,7 +73,7 @@ proof fn each_has_room<T: Owned + Copy>(line: [Message<T>], gap: Length) {
 
 proof fn skipping_keeps_in_step<T: Owned + Copy>(start: Belt<T>, distance: Int, skipped: Int) {
   spec line = start.waiting.items()
-  claim if every each in line { each.repeats } {
+  claim if every each in line { each.repeats() } {
     identical(repeating(line), line)
       and if start.round() > 0
           and (skipped == 0 or (skipped - start.round()) % start.round() == 0) {
@@ -141,7 +141,7 @@ proof fn entering_leaves_no_hole<T: Owned + Copy>(
 spec fn Belt.keeps_its_end(self, line: [Message<T>], front: Int, distance: Int) -> Bool {
   opaque
 
-  (any message in line { message.repeats })
+  (any message in line { message.repeats() })
     or front - room(line, @gap) == @next_position + distance - @round()
 }
 
@@ -153,7 +153,7 @@ proof fn entering_keeps_the_end<T: Owned + Copy>(
   distance: Int,
 ) {
   require line.size > 0, start.keeps_its_end(line, front, distance)
-  require identical(next, if line[0].repeats { line[1..] + [line[0]] } else { line[1..] })
+  require identical(next, if line[0].repeats() { line[1..] + [line[0]] } else { line[1..] })
 
   claim start.keeps_its_end(next, front - line[0].length - start.gap, distance)
 }

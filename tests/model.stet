@@ -53,7 +53,8 @@ fn Picture.soft(self, x: Int, y: Int) -> Int {
   (@sharp(x, y - 1) + 2 * @sharp(x, y) + @sharp(x, y + 1) + 2) / 4
 }
 
-pub data Message { id: Int, picture: Frozen<Picture>, align: Align, color: Color, repeats: Bool }
+// `trips` is how many it may make in all, or none if it has no limit.
+pub data Message { id: Int, picture: Frozen<Picture>, align: Align, color: Color, trips: Int? }
 
 // Nothing is ever forgotten: each trip keeps the odometer's reading from when it started.
 type Lane {
@@ -98,8 +99,12 @@ fn Lane.pass_field(edit self, format: Format) {
     message = @line.remove(0)
     @trips.push((message, @next_start))
     @next_start += (@length(message) + @gap) * @unit
-    if message.repeats { @line.push(message) }
+    if @trips_left(message) != 0 { @line.push(message) }
   }
+}
+
+fn Lane.trips_left(self, message: Message) -> Int? {
+  (try message.trips) - @trips.count(((started, _)) => started.id == message.id)
 }
 
 // Returns the messages that are in the lane, oldest first, with their positions.
@@ -202,7 +207,8 @@ pub fn Model.status(self, id: Int) -> Status {
 
 // Returns the ids that are in a lane's line, and how many trips each has left.
 pub fn Model.order(self, of: Int) -> List<(Int, Int?)> {
-  @lanes[of].line.map(message => (message.id, if message.repeats { none } else { 1 }))
+  lane = @lanes[of]
+  lane.line.map(message => (message.id, lane.trips_left(message)))
 }
 
 // Returns the graphics for one row of the frame. Within a lane, the ink of different messages is

@@ -4,13 +4,15 @@ import crawl { FieldRate, Thousandths }
 import ./twins { Twins }
 
 const rate = FieldRate { fields: 7, seconds: 3 }
+const green = Color { red: 0, green: 255, blue: 0 }
 
 type Few = Int where 0 <= it < 6
 type Slow = Int where 0 <= it <= 9000
 
-// The first number of an `add` or a `set_speed` picks the lane.
+// The first number of an `add`, an `add_limited` or a `set_speed` picks the lane.
 type Step =
   | add(Few, Few, Align, Color, Bool)
+  | add_limited(Few, Few, Bool, Few)
   | withdraw(Few)
   | set_speed(Few, Bool, Slow)
   | skip(Few)
@@ -22,6 +24,9 @@ fn take_step(edit show: Twins, step: Step, texts: [Text]) {
   match step {
     :add(lane, pick, align, color, repeats) => {
       show.add(lane % show.lanes.size, texts[pick], align, color, repeats)
+    }
+    :add_limited(lane, pick, repeats, trips) => {
+      show.add(lane % show.lanes.size, texts[pick], :left, green, repeats, trips + 1)
     }
     :withdraw(id) => if id < show.messages.size { show.withdraw(id) }
     :set_speed(lane, is_per_field, units) => {

@@ -45,9 +45,16 @@ fn Show.strip(self, length: Int = 40, blank: Int = 0, across: Int = 6) -> Frozen
   font.prepare("#")
 }
 
-fn Show.add(edit self, names: Str, repeats: Bool = false, length: Int = 40, blank: Int = 0) {
+fn Show.add(
+  edit self,
+  names: Str,
+  repeats: Bool = false,
+  length: Int = 40,
+  blank: Int = 0,
+  trips: TripCount? = none,
+) {
   for name in names.chars {
-    @ids[name] = @screen.add(@lane, @strip(length, blank), white, repeats)
+    @ids[name] = @screen.add(@lane, @strip(length, blank), white, repeats, trips)
   }
 }
 
@@ -71,6 +78,37 @@ fn Show.order(self) -> Text {
   words.join(" ")
 }
 
+fn Show.status(self, name: Char) -> Status { @screen.status(@ids[name]) }
+
+// Returns the position of a message's oldest copy, in pixels.
+fn Show.at(self, name: Char) -> Int? {
+  distance = try @screen.position(@ids[name])
+  expect distance.numerator == 0
+  distance.pixels
+}
+
+// Returns each copy that's on the screen, oldest first: its color, and how far its front and its
+// tail are from the edge. Those are cut to the lane's 0 to 100.
+fn Show.picture(self) -> List<Text> {
+  // Two more fields are drawn with the lane held still, so that a roll has all of its rows.
+  var screen = copy @screen, frame = List.filled(100 * 100, crawl.Pixel(0))
+  screen.set_speed(@lane, :per_field(0))
+  for _ in 0..2 {
+    parity = screen.draw_field()
+    screen.field(parity).mix_over(edit frame)
+  }
+
+  var runs = List<Text>(), position = 100
+  middle = List.filled_by(100, i => frame[if @motion is :crawl { 5000 + i } else { 100 * i + 50 }])
+  for run in middle.chunks_by(pixel => (pixel != 0, (pixel & 255) != 0)) {
+    color = if (run[0] & 255) != 0 { "white" } else { "red" }
+    if run[0] != 0 { runs.push("{color} {position}..{position - run.size}") }
+    position -= run.size
+  }
+
+  runs
+}
+
 test "the order has each message that has a trip to start, even if it's on the screen" {
   var show = Show.new()
   expect show.order() == ""
@@ -81,4 +119,37 @@ test "the order has each message that has a trip to start, even if it's on the s
   expect show.order() == "B* C1 A*"
   show.after(11)
   expect show.order() == "A* B*"
+}
+
+test "a message makes its number of trips" {
+  var show = Show.new()
+  show.add("A", repeats: each(false, true), trips: 2)
+  show.add("B", repeats: true)
+  show.after(1)
+  expect show.order() == "B* A1"
+  show.after(11)
+  expect show.at('A') == 110 and show.at('B') == 60 and show.order() == "B*"
+  expect show.picture() == ["white 100..70", "white 60..20", "white 10..0"]
+  show.after(23)
+  expect show.status('A') == :visible
+  show.after(24)
+  expect show.status('A') == :gone
+}
+
+test "trips in a long skip count, and take no time" {
+  var show = Show.new()
+  show.add("A", length: 70, trips: 300_000_001)
+  show.add("B", repeats: true)
+  show.screen.skip_fields(4_294_967_295)
+  expect show.status('A') == :gone and show.at('B') == 120
+  expect show.picture() == ["white 100..80", "white 70..30", "white 20..0"]
+}
+
+test "the largest number of trips is counted to the last" {
+  var show = Show.new()
+  show.add("A", length: 10, trips: 1_000_000_000)
+  show.screen.skip_fields(1_999_999_998)
+  expect show.order() == "A1"
+  show.after(1_999_999_999)
+  expect show.order() == ""
 }

@@ -1,7 +1,7 @@
 // A real screen and the model, side by side. Each call goes to both, and panics if they disagree.
 
 import crawl { Align, Area, Color, Font, Format, Glyph, LaneId, MessageId, Motion, Parity, Pixel }
-import crawl { InLine, Screen, Speed }
+import crawl { InLine, Screen, Speed, TripCount }
 import ./model { Message, Model }
 
 pub type Twins {
@@ -28,15 +28,24 @@ pub fn Twins.add_lane(edit self, motion: Motion, area: Area, speed: Speed, gap: 
   @compare_messages()
 }
 
-pub fn Twins.add(edit self, lane: Int, text: Str, align: Align, color: Color, repeats: Bool) {
+pub fn Twins.add(
+  edit self,
+  lane: Int,
+  text: Str,
+  align: Align,
+  color: Color,
+  repeats: Bool,
+  trips: TripCount? = none,
+) {
   picture = Frozen.of(model.typeset(@glyphs, @font.line_height, text, align)) catch _ {
     _ = @font.prepare(text, align) catch :no_glyph(_) { return }
     panic("the font accepts a character that it has no glyph for")
   }
 
-  fits = @plain.add(lane, Message { id: @messages.size, picture, align, color, repeats })
+  limit: Int? = if trips is some(count) { count } else if repeats { none } else { 1 }
+  fits = @plain.add(lane, Message { id: @messages.size, picture, align, color, trips: limit })
   strip = @font.prepare(text, align)
-  id = @screen.add(@lanes[lane], strip, color, repeats) catch _ {
+  id = @screen.add(@lanes[lane], strip, color, repeats, trips) catch _ {
     @check(not fits, "whether the text fits")
     return
   }
@@ -99,8 +108,11 @@ fn Twins.compare_messages(self) {
   }
 
   for index, lane in @lanes {
-    order =
-      @plain.order(index).map(((id, left)) => InLine { message: @messages[id], trips_left: left })
+    order = @plain.order(index).map(((id, left)) => InLine {
+      message: @messages[id],
+      trips_left: left.map(count => TripCount(count)),
+    })
+
     @check(@screen.order(lane) == order, "the order of lane {index}")
   }
 }
