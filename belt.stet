@@ -9,6 +9,9 @@ import ./motion { Length, Ticks }
 
 pub type TripCount = Int where 1 <= it <= 1_000_000_000
 
+// No screen gets as far as this field.
+pub const no_deadline: Int = Int.max_value()
+
 pub data Message<T: Owned + Copy> {
   id: Int,
   length: Length,
@@ -16,6 +19,8 @@ pub data Message<T: Owned + Copy> {
   lead: Length,
   // How many trips it has still to start, or none if it has no limit.
   trips_left: TripCount?,
+  // The last field in which it may start a trip.
+  deadline: Int = no_deadline,
   content: T,
 } where lead <= length
 
@@ -42,6 +47,9 @@ pub type Belt<T: Owned + Copy> {
   // The position of the first message that's waiting, or of the next one to be added. It's negative
   // until the one before has left enough room.
   next_position: Ticks,
+  // No message in line has an earlier deadline, so most fields needn't look through the line. The
+  // one that had this deadline may have left.
+  earliest_deadline: Int = no_deadline,
 } where length > 0 and gap > 0
   claim @keeps_gaps()
   claim @has_no_stray_copies()
@@ -49,6 +57,7 @@ pub type Belt<T: Owned + Copy> {
   // No ink of a waiting message has passed the edge.
   claim @next_position <= if @waiting.first() is some(next) { next.lead } else { 0 }
   claim @next_position >= -(1 << 101)
+  claim every message in @waiting { message.deadline >= @earliest_deadline }
 
 pub fn Belt.new(length: Length, gap: Length) -> Belt<T> {
   require length > 0, gap > 0
@@ -66,6 +75,7 @@ pub fn Belt.add(edit self, take message: Message<T>) {
   }
 
   proof joining_delays_nobody(@waiting.items(), message, @gap)
+  @earliest_deadline = min(@earliest_deadline, message.deadline)
   @waiting.push_back(message)
 }
 
@@ -87,6 +97,32 @@ pub fn Belt.position(self, id: Int) -> Ticks? {
   }
 
   @trips.first_where(trip => trip.message.id == id)?.travelled
+}
+
+// Lets `count` fields go by, starting with the one numbered `first`, and moves by `step` in each.
+// It only stops at the fields that are a message's deadline.
+pub fn Belt.pass_fields(edit self, first: Size, count: u32, step: Ticks) {
+  require 0 <= step <= 1 << 68
+
+  end = first + count
+  var field = first
+  while @deadline_before(end) is some(deadline) {
+    @advance(step * (deadline + 1 - field))
+    @remove_where(message => message.deadline <= deadline)
+    field = deadline + 1
+  }
+
+  @advance(step * (end - field))
+}
+
+// Returns the earliest deadline of a message in line, if that's before the field `end`.
+fn Belt.deadline_before(edit self, end: Int) -> Int? {
+  if @earliest_deadline >= end { return none }
+
+  var earliest = no_deadline
+  for message in @waiting { earliest = min(earliest, message.deadline) }
+  @earliest_deadline = earliest
+  if earliest < end { earliest } else { none }
 }
 
 // Moves everything along. The cost depends on what's on the belt, and not on the distance.
@@ -259,9 +295,13 @@ pub fn Belt.withdraw(edit self, id: Int) {
 
   proof leaving_delays_nobody(@waiting.items(), id, @gap)
 
+  @remove_where(message => message.id == id)
+}
+
+inline fn Belt.remove_where(edit self, leaves: pure fn(Message<T>) -> Bool) {
   // Its blank front may have passed the edge already, and the next message mustn't inherit that.
-  if @waiting.first() is some(next) and next.id == id { @next_position = min(@next_position, 0) }
-  @waiting.retain(message => message.id != id)
+  if @waiting.first() is some(next) and leaves(next) { @next_position = min(@next_position, 0) }
+  @waiting.retain(message => not leaves(message))
 }
 
 // Each waiting message is exactly the gap behind the tail of the one before, so they enter in turn.

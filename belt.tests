@@ -132,3 +132,19 @@ test "withdrawing a message further back doesn't disturb the first" {
   belt.advance(4)
   expect belt.positions() == [(1, 16)]
 }
+
+// A message's lead, the rest of its length, its trips and its deadline.
+type Limits = (Short, Short, FewTrips?, Short?)
+
+test "one long skip equals passing each field" (shapes: List<Limits>, step: u8, count: Short) {
+  messages = List.filled_by(shapes.size, id => {
+    (lead, ink, trips, deadline) = shapes[id]
+    Message { ..message(id, lead + ink, lead, trips), deadline: deadline else no_deadline }
+  })
+
+  var stepped = belt_of(messages), skipped = belt_of(messages)
+  for field in 0..count { stepped.pass_fields(field, 1, step) }
+  skipped.pass_fields(0, u32(count), step)
+  expect skipped.trips == stepped.trips and skipped.waiting == stepped.waiting
+  expect skipped.next_position == stepped.next_position
+}

@@ -154,6 +154,9 @@ fn Screen.lane(self, index: Size) -> edit Lane {
 // Puts a message at the back of a lane's line. One that repeats rejoins the line each time that it
 // enters. If you give a number of `trips`, it does so until it has started that many, whatever
 // `repeats` says.
+//
+// A `deadline` is the last field in which it may start a trip, counting as `fields_elapsed` does.
+// Once that field has gone by, it's as if you had withdrawn the message.
 pub fn Screen.add(
   edit self,
   to: LaneId,
@@ -161,6 +164,7 @@ pub fn Screen.add(
   color: Color = pixels.white,
   repeats: Bool = false,
   trips: TripCount? = none,
+  deadline: Int? = none,
 ) -> MessageId fails DoesNotFit {
   claim @has_same_trips(old self)
   claim if succeeds { @status(result) == :waiting }
@@ -180,8 +184,10 @@ pub fn Screen.add(
   }
 
   serial = @messages_added
-  @lane(to.index)
-    .add(serial, Look { strip: text, color }, if repeats { trips } else { trips else 1 })
+  look = Look { strip: text, color }
+  limit = if repeats { trips } else { trips else 1 }
+  now = @fields_elapsed
+  @lane(to.index).add(serial, look, limit, deadline else belt.no_deadline, now)
   @messages_added += 1
   MessageId { lane: to.index, serial }
 }
@@ -248,8 +254,9 @@ pub fn Screen.skip_fields(edit self, count: u32) {
   claim terminates
   claim @has_moved(old self, count)
 
-  @fields_elapsed = Size.of(@fields_elapsed + count) else ran_out_of_fields()
-  for edit each in @lanes { each.advance(count) }
+  first = @fields_elapsed
+  @fields_elapsed = Size.of(first + count) else ran_out_of_fields()
+  for edit each in @lanes { each.advance(first, count) }
 }
 
 // At 60 fields a second, that takes 38 million years.

@@ -55,7 +55,15 @@ internal fn Lane.new(
   Lane { motion, area, rate, speed, belt }
 }
 
-internal fn Lane.add(edit self, id: Int, take look: Look, trips: TripCount?) fails DoesNotFit {
+// `now` is the number of the next field.
+internal fn Lane.add(
+  edit self,
+  id: Int,
+  take look: Look,
+  trips: TripCount?,
+  deadline: Int,
+  now: Size,
+) fails DoesNotFit {
   proved require not @belt.holds(id)
 
   strip = look.strip
@@ -65,11 +73,13 @@ internal fn Lane.add(edit self, id: Int, take look: Look, trips: TripCount?) fai
   }
 
   if needed > available { fail DoesNotFit { needed, available } }
+  if deadline < now { return }
   @belt.add(Message {
     id,
     length: @rate.ticks(length),
     lead: @rate.ticks(lead),
     trips_left: trips,
+    deadline,
     content: look,
   })
 }
@@ -83,8 +93,8 @@ internal fn Lane.position(self, id: Int) -> Distance? {
 
 internal fn Lane.withdraw(edit self, id: Int) { @belt.withdraw(id) }
 
-internal fn Lane.advance(edit self, fields: u32) {
-  @belt.advance(@rate.ticks_per_field(@speed) * fields)
+internal fn Lane.advance(edit self, first: Size, fields: u32) {
+  @belt.pass_fields(first, fields, @rate.ticks_per_field(@speed))
 }
 
 internal fn Lane.draw(self, edit field: Field) {

@@ -54,7 +54,14 @@ fn Picture.soft(self, x: Int, y: Int) -> Int {
 }
 
 // `trips` is how many it may make in all, or none if it has no limit.
-pub data Message { id: Int, picture: Frozen<Picture>, align: Align, color: Color, trips: Int? }
+pub data Message {
+  id: Int,
+  picture: Frozen<Picture>,
+  align: Align,
+  color: Color,
+  trips: Int?,
+  deadline: Int?,
+}
 
 // Nothing is ever forgotten: each trip keeps the odometer's reading from when it started.
 type Lane {
@@ -168,7 +175,14 @@ pub fn Model.add(edit self, to: Int, take message: Message) -> Bool {
 
   if lane.line.is_empty() { lane.next_start = max(lane.next_start, lane.odometer) }
   lane.line.push(message)
+  @withdraw_stale()
   true
+}
+
+fn Model.withdraw_stale(edit self) {
+  for message in @lanes.flat_map(lane => lane.line) {
+    if message.deadline is some(field) and field < @fields { @withdraw(message.id) }
+  }
 }
 
 pub fn Model.withdraw(edit self, id: Int) {
@@ -184,6 +198,7 @@ pub fn Model.set_speed(edit self, of: Int, speed: Speed) { @lanes[of].speed = sp
 pub fn Model.pass_field(edit self) -> Parity {
   for edit lane in @lanes { lane.pass_field(@format) }
   @fields += 1
+  @withdraw_stale()
   if (@fields % 2 == 1) == (@format.first_field is :top) { :top } else { :bottom }
 }
 

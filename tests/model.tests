@@ -1,6 +1,6 @@
 // Compares the package with the model, pixel for pixel, over generated shows.
 
-import crawl { FieldRate, Thousandths }
+import crawl { FieldRate, Thousandths, TripCount }
 import ./twins { Twins }
 
 const rate = FieldRate { fields: 7, seconds: 3 }
@@ -12,7 +12,7 @@ type Slow = Int where 0 <= it <= 9000
 // The first number of an `add`, an `add_limited` or a `set_speed` picks the lane.
 type Step =
   | add(Few, Few, Align, Color, Bool)
-  | add_limited(Few, Few, Bool, Few)
+  | add_limited(Few, Few, Bool, Few?, Few?)
   | withdraw(Few)
   | set_speed(Few, Bool, Slow)
   | skip(Few)
@@ -25,8 +25,10 @@ fn take_step(edit show: Twins, step: Step, texts: [Text]) {
     :add(lane, pick, align, color, repeats) => {
       show.add(lane % show.lanes.size, texts[pick], align, color, repeats)
     }
-    :add_limited(lane, pick, repeats, trips) => {
-      show.add(lane % show.lanes.size, texts[pick], :left, green, repeats, trips + 1)
+    :add_limited(lane, pick, repeats, more_trips, wait) => {
+      trips = more_trips.map(more => TripCount(more + 1))
+      deadline = wait.map(fields => show.screen.fields_elapsed + 2 * fields - 1)
+      show.add(lane % show.lanes.size, texts[pick], :left, green, repeats, trips, deadline)
     }
     :withdraw(id) => if id < show.messages.size { show.withdraw(id) }
     :set_speed(lane, is_per_field, units) => {

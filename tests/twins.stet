@@ -36,6 +36,7 @@ pub fn Twins.add(
   color: Color,
   repeats: Bool,
   trips: TripCount? = none,
+  deadline: Int? = none,
 ) {
   picture = Frozen.of(model.typeset(@glyphs, @font.line_height, text, align)) catch _ {
     _ = @font.prepare(text, align) catch :no_glyph(_) { return }
@@ -43,9 +44,10 @@ pub fn Twins.add(
   }
 
   limit: Int? = if trips is some(count) { count } else if repeats { none } else { 1 }
-  fits = @plain.add(lane, Message { id: @messages.size, picture, align, color, trips: limit })
+  fits =
+    @plain.add(lane, Message { id: @messages.size, picture, align, color, trips: limit, deadline })
   strip = @font.prepare(text, align)
-  id = @screen.add(@lanes[lane], strip, color, repeats, trips) catch _ {
+  id = @screen.add(@lanes[lane], strip, color, repeats, trips, deadline) catch _ {
     @check(not fits, "whether the text fits")
     return
   }
