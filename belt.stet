@@ -21,6 +21,8 @@ pub data Message<T: Owned + Copy> {
   trips_left: TripCount?,
   // The last field in which it may start a trip.
   deadline: Int = no_deadline,
+  // It has been sent next, and hasn't started that trip.
+  is_sent_next: Bool = false,
   content: T,
 } where lead <= length
 
@@ -29,9 +31,18 @@ pub data Message<T: Owned + Copy> {
 fn Message.after_trips(take self, count: Ticks) -> Message<T>? {
   require count > 0
 
-  left = @trips_left else return self
+  left = @trips_left else return Message { ..self, is_sent_next: false }
   if left <= count { return none }
-  Message { ..self, trips_left: TripCount(left - count) }
+  Message { ..self, trips_left: TripCount(left - count), is_sent_next: false }
+}
+
+// The message has no trip still to start.
+pub data NotInLine {}
+
+NotInLine is Shown {
+  fn text(self) -> Text {
+    "the message isn't in line, since it has no trip still to start"
+  }
 }
 
 // One crossing of the lane, with the message as it was at the start. A message that repeats can be
@@ -302,6 +313,28 @@ inline fn Belt.remove_where(edit self, leaves: pure fn(Message<T>) -> Bool) {
   // Its blank front may have passed the edge already, and the next message mustn't inherit that.
   if @waiting.first() is some(next) and leaves(next) { @next_position = min(@next_position, 0) }
   @waiting.retain(message => not leaves(message))
+}
+
+// Moves a message ahead of all the others in line, except those that were sent next before it.
+pub fn Belt.send_next(edit self, id: Int) fails NotInLine {
+  from = find_where(@waiting, message => message.id == id) else fail NotInLine {}
+  if @waiting[from].is_sent_next { return }
+
+  to = find_where(@waiting, message => not message.is_sent_next) else panic("this one isn't")
+  if to == 0 and from > 0 { @next_position = min(@next_position, 0) }
+  message = @waiting.remove(from)
+  @waiting.insert(to, Message { ..message, is_sent_next: true })
+}
+
+inline fn find_where<T: Owned + Copy>(
+  line: Deque<Message<T>>,
+  matches: pure fn(Message<T>) -> Bool,
+) -> Size? {
+  for at, message in line {
+    if matches(message) { return at }
+  }
+
+  none
 }
 
 // Each waiting message is exactly the gap behind the tail of the one before, so they enter in turn.

@@ -30,6 +30,7 @@ pub type FontError = font.FontError
 pub type FontLimits = font.FontLimits
 pub type Glyph = font.Glyph
 pub type Motion = field.Motion
+pub type NotInLine = belt.NotInLine
 pub type Pace = motion.Pace
 pub type Parity = field.Parity
 pub type Pixel = pixels.Pixel
@@ -236,6 +237,12 @@ pub fn Screen.withdraw(edit self, message: MessageId) {
     and its.belt.has_dropped((old @lanes)[message.lane].belt, message.serial)
 
   @lane(message.lane).withdraw(message.serial)
+}
+
+// Moves a message ahead of all the others in line, except those that were sent next before it and
+// haven't started that trip. It lasts for one trip, and sending it again meanwhile changes nothing.
+pub fn Screen.send_next(edit self, message: MessageId) fails NotInLine {
+  @lane(message.lane).send_next(message.serial)
 }
 
 // The lane carries on from exactly where it is. A speed of 0 holds it still.

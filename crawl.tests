@@ -186,6 +186,7 @@ test "each refusal says what's wrong" {
   expect "{OffScreen {}}" == "the lane's area reaches past the edge of the screen"
   expect "{DoesNotFit { needed: 7, available: 6 }}"
     == "the text needs 7 pixels across its lane, which has 6"
+  expect "{NotInLine {}}" == "the message isn't in line, since it has no trip still to start"
   expect "{FontError.taller_than_line('g')}" == "the glyph for U+0067 reaches below the line"
   expect "{FontError.wrong_coverage_size('g')}".contains("width by height")
   expect "{TextError.too_large}".contains("strip_bytes")

@@ -1,6 +1,6 @@
 // A part of the screen that messages cross at one speed.
 
-import ./belt { Belt, Message, Trip, TripCount }
+import ./belt { Belt, Message, NotInLine, Trip, TripCount }
 import ./field { Dimension, Field, Motion, Placement }
 import ./motion { Distance, FieldRate, Speed, Ticks, farthest }
 import ./pixels { Color, Pixel, is_premultiplied }
@@ -92,6 +92,8 @@ internal fn Lane.position(self, id: Int) -> Distance? {
 }
 
 internal fn Lane.withdraw(edit self, id: Int) { @belt.withdraw(id) }
+
+internal fn Lane.send_next(edit self, id: Int) fails NotInLine { @belt.send_next(id) }
 
 internal fn Lane.advance(edit self, first: Size, fields: u32) {
   @belt.pass_fields(first, fields, @rate.ticks_per_field(@speed))

@@ -74,6 +74,8 @@ type Lane {
   odometer: Int = 0,
   next_start: Int = 0,
   line: List<Message> = [],
+  // The ids that have been sent next, and haven't started that trip.
+  sent_next: List<Int> = [],
   trips: List<(Message, Int)> = [],
 }
 
@@ -104,6 +106,7 @@ fn Lane.pass_field(edit self, format: Format) {
 
   while @line.size > 0 and @odometer > @next_start + @first_ink(@line[0]) * @unit {
     message = @line.remove(0)
+    @sent_next.retain(id => id != message.id)
     @trips.push((message, @next_start))
     @next_start += (@length(message) + @gap) * @unit
     if @trips_left(message) != 0 { @line.push(message) }
@@ -190,6 +193,18 @@ pub fn Model.withdraw(edit self, id: Int) {
     if lane.line.first()?.id == id { lane.next_start = max(lane.next_start, lane.odometer) }
     lane.line.retain(message => message.id != id)
   }
+}
+
+// Returns false if the message isn't in line.
+pub fn Model.send_next(edit self, id: Int) -> Bool {
+  edit lane =
+    @lanes.first_where(lane => lane.line.any(message => message.id == id)) else return false
+  first = lane.line[0].id
+  lane.sent_next.push_unique(id)
+  urgent = lane.sent_next
+  lane.line.sort_by(message => urgent.find(message.id) else urgent.size)
+  if lane.line[0].id != first { lane.next_start = max(lane.next_start, lane.odometer) }
+  true
 }
 
 pub fn Model.set_speed(edit self, of: Int, speed: Speed) { @lanes[of].speed = speed }

@@ -14,6 +14,7 @@ type Step =
   | add(Few, Few, Align, Color, Bool)
   | add_limited(Few, Few, Bool, Few?, Few?)
   | withdraw(Few)
+  | send_next(Few)
   | set_speed(Few, Bool, Slow)
   | skip(Few)
   | draw(Few)
@@ -31,6 +32,7 @@ fn take_step(edit show: Twins, step: Step, texts: [Text]) {
       show.add(lane % show.lanes.size, texts[pick], :left, green, repeats, trips, deadline)
     }
     :withdraw(id) => if id < show.messages.size { show.withdraw(id) }
+    :send_next(id) => if id < show.messages.size { show.send_next(id) }
     :set_speed(lane, is_per_field, units) => {
       pace = Thousandths.units(units)
       speed: Speed = if is_per_field { :per_field(pace) } else { :per_second(pace) }

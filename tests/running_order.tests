@@ -2,7 +2,7 @@
 // each with its fields drawn and skipped.
 
 import crawl { Area, Color, Font, Format, Glyph, LaneId, MessageId, Motion, Screen, Status, Strip }
-import crawl { TripCount }
+import crawl { NotInLine, TripCount }
 
 const white = Color { red: 255, green: 255, blue: 255 }
 
@@ -57,6 +57,10 @@ fn Show.add(
   for name in names.chars {
     @ids[name] = @screen.add(@lane, @strip(length, blank), white, repeats, trips, deadline)
   }
+}
+
+fn Show.send_next(edit self, names: Str) {
+  for name in names.chars { @screen.send_next(@ids[name]) }
 }
 
 // Goes on until that many fields have gone by since the screen's start.
@@ -131,6 +135,7 @@ test "a message makes its number of trips" {
   show.after(11)
   expect show.at('A') == 110 and show.at('B') == 60 and show.order() == "B*"
   expect show.picture() == ["white 100..70", "white 60..20", "white 10..0"]
+  expect show.send_next("A") fails NotInLine {}
   show.after(23)
   expect show.status('A') == :visible
   show.after(24)
@@ -230,4 +235,69 @@ test "a strip that doesn't fit is refused, even after its deadline" {
     needed: 101,
     available: 100,
   }
+}
+
+test "messages that are sent next go first, in the order that they were sent" {
+  var show = Show.new()
+  show.add("ABC", repeats: true)
+  show.after(2)
+  expect show.order() == "B* C* A*"
+  show.add("XY")
+  show.send_next("YXY")
+  expect show.order() == "Y1 X1 B* C* A*"
+  show.after(6)
+  expect show.at('A') == 60 and show.at('Y') == 10
+  show.after(11)
+  expect show.at('X') == 10
+  show.after(16)
+  expect show.at('B') == 10
+}
+
+test "being sent next lasts for one trip" {
+  var show = Show.new()
+  show.add("ABC", repeats: true)
+  show.after(2)
+  show.send_next("A")
+  expect show.order() == "A* B* C*"
+  show.after(6)
+  expect show.picture() == ["white 60..20", "white 10..0"] and show.status('B') == :waiting
+  expect show.order() == "B* C* A*"
+  show.send_next("CA")
+  expect show.order() == "C* A* B*"
+}
+
+test "being sent next is over after a skip of many rounds" {
+  var show = Show.new()
+  show.add("ABC", repeats: true)
+  show.send_next("CB")
+  show.after(1500)
+  expect show.order() == "C* B* A*"
+  show.send_next("AB")
+  expect show.order() == "A* B* C*"
+}
+
+test "a message that's sent ahead of a blank front starts from the edge" {
+  var show = Show.new()
+  show.add("A", blank: 25)
+  show.add("B")
+  show.after(2)
+  expect show.status('A') == :waiting and show.status('B') == :waiting
+  show.send_next("B")
+  show.after(3)
+  expect show.at('B') == 10
+  show.after(9)
+  expect show.status('A') == :waiting
+  show.after(10)
+  expect show.at('A') == 30
+}
+
+test "the first in line keeps its position if it's sent next, and stays ahead" {
+  var show = Show.new()
+  show.add("A", blank: 25)
+  show.add("BC")
+  show.after(2)
+  show.send_next("AC")
+  expect show.order() == "A1 C1 B1"
+  show.after(3)
+  expect show.at('A') == 30
 }

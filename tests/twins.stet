@@ -63,6 +63,14 @@ pub fn Twins.withdraw(edit self, message: Int) {
   @compare_messages()
 }
 
+pub fn Twins.send_next(edit self, message: Int) {
+  var is_accepted = true
+  @screen.send_next(@messages[message]) catch _ { is_accepted = false }
+  expected = @plain.send_next(message)
+  @check(is_accepted == expected, "whether message {message} can be sent next")
+  @compare_messages()
+}
+
 pub fn Twins.set_speed(edit self, lane: Int, speed: Speed) {
   @screen.set_speed(@lanes[lane], speed)
   @plain.set_speed(lane, speed)
