@@ -317,13 +317,27 @@ inline fn Belt.remove_where(edit self, leaves: pure fn(Message<T>) -> Bool) {
 
 // Moves a message ahead of all the others in line, except those that were sent next before it.
 pub fn Belt.send_next(edit self, id: Int) fails NotInLine {
-  from = find_where(@waiting, message => message.id == id) else fail NotInLine {}
+  from = @turn_of(id)
   if @waiting[from].is_sent_next { return }
 
   to = find_where(@waiting, message => not message.is_sent_next) else panic("this one isn't")
   if to == 0 and from > 0 { @next_position = min(@next_position, 0) }
   message = @waiting.remove(from)
   @waiting.insert(to, Message { ..message, is_sent_next: true })
+}
+
+// Gives the message that has this turn new words. Its trips that have started keep the old ones.
+pub fn Belt.correct(edit self, turn: Size, length: Length, lead: Length, take content: T) {
+  require turn < @waiting.size, lead <= length
+
+  // Going back to the edge could keep a message that's often corrected from ever getting on.
+  if turn == 0 { @next_position = min(@next_position, lead) }
+  @waiting.set(turn, Message { ..@waiting[turn], length, lead, content })
+}
+
+// Returns how many messages are ahead of this one in line.
+pub fn Belt.turn_of(self, id: Int) -> Size fails NotInLine {
+  find_where(@waiting, message => message.id == id) else fail NotInLine {}
 }
 
 inline fn find_where<T: Owned + Copy>(

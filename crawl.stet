@@ -245,6 +245,13 @@ pub fn Screen.send_next(edit self, message: MessageId) fails NotInLine {
   @lane(message.lane).send_next(message.serial)
 }
 
+// Gives a message that's in line a new strip and color, and changes nothing else about it. Copies
+// that are on the screen finish as they were.
+pub fn Screen.correct(edit self, message: MessageId, take text: Frozen<Strip>, color: Color)
+    fails NotInLine | DoesNotFit {
+  @lane(message.lane).correct(message.serial, Look { strip: text, color })
+}
+
 // The lane carries on from exactly where it is. A speed of 0 holds it still.
 pub fn Screen.set_speed(edit self, of: LaneId, speed: Speed) {
   claim @has_same_trips(old self) and @changes_only(of.index, old self)

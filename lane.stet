@@ -2,7 +2,7 @@
 
 import ./belt { Belt, Message, NotInLine, Trip, TripCount }
 import ./field { Dimension, Field, Motion, Placement }
-import ./motion { Distance, FieldRate, Speed, Ticks, farthest }
+import ./motion { Distance, FieldRate, Length, Speed, Ticks, farthest }
 import ./pixels { Color, Pixel, is_premultiplied }
 import ./span { Span }
 import ./strip { Strip }
@@ -66,22 +66,26 @@ internal fn Lane.add(
 ) fails DoesNotFit {
   proved require not @belt.holds(id)
 
-  strip = look.strip
+  (length, lead) = @measure(look.strip)
+  if deadline < now { return }
+  @belt.add(Message { id, length, lead, trips_left: trips, deadline, content: look })
+}
+
+internal fn Lane.correct(edit self, id: Int, take look: Look) fails NotInLine | DoesNotFit {
+  turn = @belt.turn_of(id)
+  (length, lead) = @measure(look.strip)
+  @belt.correct(turn, length, lead, look)
+}
+
+// Returns a strip's length along the lane, and that of its blank front.
+fn Lane.measure(self, strip: Strip) -> (Length, Length) fails DoesNotFit {
   (length, lead, needed, available) = match @motion {
     :crawl => (strip.width, strip.blank_columns(), strip.height, @area.height)
     :roll => (strip.height, strip.blank_rows(), strip.width, @area.width)
   }
 
   if needed > available { fail DoesNotFit { needed, available } }
-  if deadline < now { return }
-  @belt.add(Message {
-    id,
-    length: @rate.ticks(length),
-    lead: @rate.ticks(lead),
-    trips_left: trips,
-    deadline,
-    content: look,
-  })
+  (@rate.ticks(length), @rate.ticks(lead))
 }
 
 internal fn Lane.position(self, id: Int) -> Distance? {

@@ -87,6 +87,10 @@ fn Lane.length(self, message: Message) -> Int {
   @along(message.picture.width, message.picture.height)
 }
 
+fn Lane.fits(self, picture: Picture) -> Bool {
+  @along(picture.height, picture.width) <= @along(@area.height, @area.width)
+}
+
 fn Lane.first_ink(self, message: Message) -> Int {
   picture = message.picture
   for step in 0..@length(message) {
@@ -173,8 +177,7 @@ pub fn Model.add_lane(edit self, motion: Motion, area: Area, speed: Speed, gap: 
 // Returns false if the message doesn't fit across the lane.
 pub fn Model.add(edit self, to: Int, take message: Message) -> Bool {
   edit lane = @lanes[to]
-  across = lane.along(message.picture.height, message.picture.width)
-  if across > lane.along(lane.area.height, lane.area.width) { return false }
+  if not lane.fits(message.picture) { return false }
 
   if lane.line.is_empty() { lane.next_start = max(lane.next_start, lane.odometer) }
   lane.line.push(message)
@@ -205,6 +208,28 @@ pub fn Model.send_next(edit self, id: Int) -> Bool {
   lane.line.sort_by(message => urgent.find(message.id) else urgent.size)
   if lane.line[0].id != first { lane.next_start = max(lane.next_start, lane.odometer) }
   true
+}
+
+pub type Answer = accepted | not_in_line | does_not_fit
+
+pub fn Model.correct(
+  edit self,
+  id: Int,
+  picture: Frozen<Picture>,
+  align: Align,
+  color: Color,
+) -> Answer {
+  for edit lane in @lanes {
+    at = lane.line.find_where(message => message.id == id) else continue
+    if not lane.fits(picture) { return :does_not_fit }
+
+    lane.line[at] = Message { ..lane.line[at], picture, align, color }
+    overshoot = lane.odometer - lane.next_start - lane.first_ink(lane.line[0]) * lane.unit
+    if overshoot > 0 { lane.next_start += overshoot }
+    return :accepted
+  }
+
+  :not_in_line
 }
 
 pub fn Model.set_speed(edit self, of: Int, speed: Speed) { @lanes[of].speed = speed }

@@ -1,6 +1,7 @@
 // Compares the package with the model, pixel for pixel, over generated shows.
 
 import crawl { FieldRate, Thousandths, TripCount }
+import random
 import ./twins { Twins }
 
 const rate = FieldRate { fields: 7, seconds: 3 }
@@ -15,6 +16,7 @@ type Step =
   | add_limited(Few, Few, Bool, Few?, Few?)
   | withdraw(Few)
   | send_next(Few)
+  | correct(Few, Few, Align, Color)
   | set_speed(Few, Bool, Slow)
   | skip(Few)
   | draw(Few)
@@ -33,6 +35,9 @@ fn take_step(edit show: Twins, step: Step, texts: [Text]) {
     }
     :withdraw(id) => if id < show.messages.size { show.withdraw(id) }
     :send_next(id) => if id < show.messages.size { show.send_next(id) }
+    :correct(id, pick, align, color) => {
+      if id < show.messages.size { show.correct(id, texts[pick], align, color) }
+    }
     :set_speed(lane, is_per_field, units) => {
       pace = Thousandths.units(units)
       speed: Speed = if is_per_field { :per_field(pace) } else { :per_second(pace) }
@@ -58,6 +63,35 @@ test "one lane agrees with the model" (motion: Motion, first: Parity, gap: Few, 
   var show = Twins.new(Format { width: 9, height: 9, rate, first_field: first }, 1, digits())
   show.add_lane(motion, Area { left: 1, top: 2, width: 7, height: 6 }, :per_second(3.1), gap + 1)
   for step in steps { take_step(edit show, step, numbers) }
+}
+
+// A generated list of steps seldom has a long line to edit. This show always does.
+test "a long run of edits agrees with the model" (motion: Motion, seed: u64) {
+  set_time_limit(120s)
+
+  var show = Twins.new(Format { width: 9, height: 9, rate }, 1, digits()), rng = random.new(seed)
+  show.add_lane(motion, Area { left: 1, top: 2, width: 7, height: 4 }, :per_field(0.7), 1)
+  texts: List<Text> = ["9", "0009", "00\n59", "", "0\n0\n7", "00000009"]
+  for _ in 0..60 {
+    line = show.screen.order(show.lanes[0])
+    (text, now) = (texts[rng.below(texts.size)], show.screen.fields_elapsed)
+    if line.size < 4 {
+      trips: TripCount? = if rng.below(2) == 0 { rng.below(8) + 1 } else { none }
+      deadline = if rng.below(2) == 0 { now + rng.below(30) - 1 } else { none }
+      show.add(0, text, :left, green, true, trips, deadline)
+      continue
+    }
+
+    id = show.messages.find(line[rng.below(line.size)].message) else panic("it was added")
+    match rng.below(10) {
+      0 => show.withdraw(id)
+      1 | 2 => show.send_next(id)
+      3 | 4 => show.correct(id, text, :right, Color { ..green, red: u8(rng.below(256)) })
+      5 => show.set_speed(0, :per_field(Thousandths.units([0, 700, 2000, 31_300][rng.below(4)])))
+      6 => show.skip_fields(rng.below(12))
+      else => show.draw_field()
+    }
+  }
 }
 
 // "o" has a hole, "f" and "j" hang over their neighbors, and "_" is one row high.

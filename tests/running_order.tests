@@ -2,9 +2,10 @@
 // each with its fields drawn and skipped.
 
 import crawl { Area, Color, Font, Format, Glyph, LaneId, MessageId, Motion, Screen, Status, Strip }
-import crawl { NotInLine, TripCount }
+import crawl { DoesNotFit, NotInLine, TripCount }
 
 const white = Color { red: 255, green: 255, blue: 255 }
+const red = Color { red: 255, green: 0, blue: 0 }
 
 // One lane that's 100 pixels long, at 10 pixels a field and with a gap of 10. Messages are named by
 // letters.
@@ -61,6 +62,10 @@ fn Show.add(
 
 fn Show.send_next(edit self, names: Str) {
   for name in names.chars { @screen.send_next(@ids[name]) }
+}
+
+fn Show.correct(edit self, name: Char, length: Int = 40, blank: Int = 0, across: Int = 6) {
+  @screen.correct(@ids[name], @strip(length, blank, across), red)
 }
 
 // Goes on until that many fields have gone by since the screen's start.
@@ -136,6 +141,7 @@ test "a message makes its number of trips" {
   expect show.at('A') == 110 and show.at('B') == 60 and show.order() == "B*"
   expect show.picture() == ["white 100..70", "white 60..20", "white 10..0"]
   expect show.send_next("A") fails NotInLine {}
+  expect show.correct('A', across: each(6, 101)) fails NotInLine {}
   show.after(23)
   expect show.status('A') == :visible
   show.after(24)
@@ -231,7 +237,7 @@ test "a deadline may be any number" {
 
 test "a strip that doesn't fit is refused, even after its deadline" {
   var show = Show.new()
-  expect show.screen.add(show.lane, show.strip(across: 101), deadline: -1) fails crawl.DoesNotFit {
+  expect show.screen.add(show.lane, show.strip(across: 101), deadline: -1) fails DoesNotFit {
     needed: 101,
     available: 100,
   }
@@ -300,4 +306,71 @@ test "the first in line keeps its position if it's sent next, and stays ahead" {
   expect show.order() == "A1 C1 B1"
   show.after(3)
   expect show.at('A') == 30
+}
+
+test "a correction shows from the next trip on, and one that doesn't fit changes nothing" {
+  var show = Show.new()
+  show.add("AB", repeats: true)
+  show.after(2)
+  show.correct('A', length: 70)
+  expect show.correct('A', across: 101) fails DoesNotFit { needed: 101, available: 100 }
+  show.after(11)
+  expect show.at('A') == 110 and show.at('B') == 60
+  expect show.picture() == ["white 100..70", "white 60..20", "red 10..0"]
+  expect show.correct('A', across: 101) fails DoesNotFit { needed: 101, available: 100 }
+  show.after(19)
+  expect show.at('A') == 90 and show.picture() == ["red 90..20", "white 10..0"]
+}
+
+test "a corrected first in line only moves back to keep its ink from being past the edge" {
+  (blank, position) = each((5, 15), (25, 30))
+  var show = Show.new()
+  show.add("A", blank: 25)
+  show.add("B")
+  show.after(2)
+  show.correct('A', blank: blank)
+  expect show.status('A') == :waiting
+  show.after(3)
+  expect show.at('A') == position
+}
+
+test "a score that's corrected in every field still gets on" {
+  var show = Show.new()
+  show.add("A", blank: 25)
+  for field in 1..=3 {
+    show.correct('A', length: 40 + field, blank: 25)
+    show.after(field)
+  }
+
+  expect show.at('A') == 30
+}
+
+test "a corrected message keeps its place, being sent next, its trips and its deadline" {
+  var show = Show.new()
+  show.add("AB")
+  show.add("C", trips: 9, deadline: 10)
+  show.send_next("C")
+  show.correct('C', length: 20)
+  show.send_next("B")
+  expect show.order() == "C9 B1 A1"
+  show.after(10)
+  expect show.order() == "C8" and show.at('B') == 70
+  show.after(11)
+  expect show.order() == ""
+}
+
+test "a message that was withdrawn or missed its deadline can't be edited back into line" {
+  var show = Show.new()
+  show.add("AB", repeats: true)
+  show.add("CD", repeats: true, deadline: 0)
+  show.send_next("AC")
+  show.after(1)
+  for name in "AB".chars { show.screen.withdraw(show.ids[name]) }
+  for name in "ABCD".chars {
+    expect show.send_next("{name}") fails NotInLine {}
+    expect show.correct(name) fails NotInLine {}
+  }
+
+  show.after(7)
+  expect show.order() == "" and show.picture() == ["white 70..30"]
 }

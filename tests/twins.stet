@@ -1,8 +1,8 @@
 // A real screen and the model, side by side. Each call goes to both, and panics if they disagree.
 
 import crawl { Align, Area, Color, Font, Format, Glyph, LaneId, MessageId, Motion, Parity, Pixel }
-import crawl { InLine, Screen, Speed, TripCount }
-import ./model { Message, Model }
+import crawl { DoesNotFit, InLine, NotInLine, Screen, Speed, TripCount }
+import ./model { Answer, Message, Model }
 
 pub type Twins {
   pub readonly screen: Screen,
@@ -68,6 +68,22 @@ pub fn Twins.send_next(edit self, message: Int) {
   @screen.send_next(@messages[message]) catch _ { is_accepted = false }
   expected = @plain.send_next(message)
   @check(is_accepted == expected, "whether message {message} can be sent next")
+  @compare_messages()
+}
+
+pub fn Twins.correct(edit self, message: Int, text: Str, align: Align, color: Color) {
+  picture = Frozen.of(model.typeset(@glyphs, @font.line_height, text, align))
+  strip = @font.prepare(text, align)
+  var answer = Answer.accepted
+  @screen.correct(@messages[message], strip, color) catch refusal {
+    answer = match refusal {
+      NotInLine(_) => :not_in_line
+      DoesNotFit(_) => :does_not_fit
+    }
+  }
+
+  expected = @plain.correct(message, picture, align, color)
+  @check(answer == expected, "whether message {message} can be corrected")
   @compare_messages()
 }
 
