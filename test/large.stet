@@ -9,6 +9,9 @@ const whole = Area { left: 0, top: 0, width: 1920, height: 1080 }
 fn main() {
   roll_largest_strip()
   run_long_line()
+  edit_long_line()
+  run_out_of_trips()
+  miss_deadlines()
   use_longest_sides()
 }
 
@@ -50,6 +53,60 @@ fn run_long_line() {
   screen.skip_fields(99_000 * 100)
   check(screen.position(ids[99_999])?.pixels == 240, "the last headline is in place")
   check(draws_ink(edit screen), "the last headlines are drawn")
+}
+
+fn edit_long_line() {
+  var screen = Screen.new(format), font = letters.block_font(5)
+  ticker = screen.add_lane(:crawl, whole, :per_field(2.4), gap: 30)
+  ids = List.filled_by(100_000, _ => screen.add(ticker, font.prepare("ITEM 10")))
+  for id in reverse ids[99_000..] {
+    screen.send_next(id)
+    screen.correct(id, font.prepare("ITEM 100"), crawl.Color { red: 255, green: 0, blue: 0 })
+  }
+
+  order = screen.order(ticker).map(entry => entry.message)
+  check(order == ids[99_000..].reversed() + ids[..99_000], "the last thousand are first")
+
+  // Each of those is now 270 pixels long with its gap.
+  screen.skip_fields(112_500 + 100)
+  check(screen.position(ids[0])?.pixels == 240, "the others have moved back")
+}
+
+// Each headline has its own number of trips, so no two rounds are alike.
+fn run_out_of_trips() {
+  var screen = Screen.new(format), font = letters.block_font(5)
+  ticker = screen.add_lane(:crawl, whole, :per_field(960_000), gap: 30)
+  ids = List.filled_by(
+    100_000,
+    n => screen.add(ticker, font.prepare("ITEM 10"), trips: 1000 * (n + 1)),
+  )
+
+  // They have 5,000,050,000,000 trips in all, and 4,000 start in each field.
+  screen.skip_fields(1_250_012_499)
+  left = screen.order(ticker).map(entry => entry.trips_left else panic("it has a limit"))
+  check(left.sum() == 4000 and left.size == 3, "three headlines have one field's trips left")
+  check(draws_ink(edit screen) and screen.order(ticker).is_empty(), "the last trip starts on time")
+  check(screen.position(ids[99_999]) is not none, "the last headline is on the screen")
+}
+
+fn miss_deadlines() {
+  var screen = Screen.new(format), font = letters.block_font(5)
+  ticker = screen.add_lane(:crawl, whole, :per_field(2.4), gap: 30)
+  for n in 0..100_000 {
+    // Most share one deadline, and the rest each have their own.
+    deadline = if n < 95_000 { 200_000 } else { (n - 94_999) * 800_000 }
+    _ = screen.add(ticker, font.prepare("ITEM 10"), repeats: true, deadline: deadline)
+  }
+
+  screen.skip_fields(200_000)
+  check(screen.order(ticker).size == 100_000, "no deadline has gone by")
+  check(draws_ink(edit screen) and screen.order(ticker).size == 5000, "one field ends most of them")
+  screen.skip_fields(4_000_000_000 - 200_001)
+  check(screen.order(ticker).size == 1, "only the last is left for the field of its deadline")
+  check(
+    draws_ink(edit screen) and screen.order(ticker).is_empty(),
+    "the last one has left the line",
+  )
 }
 
 fn use_longest_sides() {
