@@ -3,7 +3,7 @@
 // Messages wait in line outside the lane, and cross it one behind another, as on a conveyor belt. A
 // message's position is how far its front has travelled past the edge where it enters.
 
-part proofs/belt
+part belt_state, proofs/belt, proofs/moving, proofs/skipping
 
 import ./motion { Length, Ticks }
 
@@ -30,6 +30,8 @@ pub data Message<T: Owned + Copy> {
 // last.
 fn Message.after_trips(take self, count: Ticks) -> Message<T>? {
   require count > 0
+
+  claim identical((old self).rejoined(count), if result is some(again) { [again] } else { [] })
 
   left = @trips_left else return Message { ..self, is_sent_next: false }
   if left <= count { return none }
@@ -62,13 +64,8 @@ pub type Belt<T: Owned + Copy> {
   // one that had this deadline may have left.
   earliest_deadline: Int = no_deadline,
 } where length > 0 and gap > 0
-  claim @keeps_gaps()
-  claim @has_no_stray_copies()
-  claim every trip in @trips { @shows(trip.message, trip.travelled) }
-  // No ink of a waiting message has passed the edge.
-  claim @next_position <= if @waiting.first() is some(next) { next.lead } else { 0 }
-  claim @next_position >= -(1 << 101)
-  claim every message in @waiting { message.deadline >= @earliest_deadline }
+  claim @state().is_sound() and @state().is_settled()
+  claim @state().has_no_deadline_before(@earliest_deadline)
 
 pub fn Belt.new(length: Length, gap: Length) -> Belt<T> {
   require length > 0, gap > 0
@@ -77,10 +74,10 @@ pub fn Belt.new(length: Length, gap: Length) -> Belt<T> {
 }
 
 pub fn Belt.add(edit self, take message: Message<T>) {
-  proved require not @holds(message.id)
+  proved require not @holds(message.id) and not message.is_sent_next
 
   claim identical(@trips, old @trips)
-  claim @has_one_more(old self) and identical(@waiting.last(), some(old message))
+  claim @state().has_one_more((old self).state()) and identical(@waiting.last(), some(old message))
   claim every id: Int {
     @is_waiting(id) == ((old self).is_waiting(id) or id == (old message).id)
   }
@@ -114,13 +111,44 @@ pub fn Belt.position(self, id: Int) -> Ticks? {
 // It only stops at the fields that are a message's deadline.
 pub fn Belt.pass_fields(edit self, first: Size, count: u32, step: Ticks) {
   require 0 <= step <= 1 << 68
+  proved require @state().has_no_deadline_before(first)
+
+  spec start = (old self).state()
+  claim identical(@state(), start.after_fields(first, first + count, step))
+  claim @state().has_moved(start, step * count) and @state().has_nothing_new(start, step * count)
+  claim @state().has_no_late_trips(start, first, first + count, step)
+  claim @state().has_no_deadline_before(first + count)
+  claim if start.has_no_deadline_before(first + count) {
+    @state().has_fed_line(start, step * count)
+  }
 
   end = first + count
-  var field = first
+  var field: Int = first
   while @deadline_before(end) is some(deadline) {
+    invariant first <= field <= end and @state().has_no_deadline_before(field)
+    invariant identical(@state(), start.after_fields(first, field, step))
+    invariant @state().has_passed(start, first, field, step)
+    invariant field == first or not start.has_no_deadline_before(end)
+    decreases end - field
+
+    proof quiet_fields_add_up(start, first, field, deadline + 1, step)
+    proof stretches_join_up(start, @state(), first, field, deadline + 1, step)
     @advance(step * (deadline + 1 - field))
-    @remove_where(message => message.deadline <= deadline)
+    proof expiring_keeps_trips(start, @state(), first, deadline + 1, step)
+    @expire(deadline)
     field = deadline + 1
+  }
+
+  spec now = @state()
+  proof stretches_join_up(start, now, first, field, end, step)
+  proof advancing_feeds_the_line(now, step * (end - field))
+  prove identical(now.advanced(step * (end - field)), start.after_fields(first, end, step)) by {
+    if field == end {
+      going_nowhere_changes_nothing(now)
+    } else {
+      quiet_fields_add_up(start, first, field, end, step)
+      expiring_early_changes_nothing(now, step * (end - field), end - 1)
+    }
   }
 
   @advance(step * (end - field))
@@ -128,6 +156,12 @@ pub fn Belt.pass_fields(edit self, first: Size, count: u32, step: Ticks) {
 
 // Returns the earliest deadline of a message in line, if that's before the field `end`.
 fn Belt.deadline_before(edit self, end: Int) -> Int? {
+  claim identical(@state(), (old self).state())
+  claim @state().has_no_deadline_before(result else end)
+  claim if result is some(field) {
+    field < end and any each in @waiting { each.deadline == field }
+  }
+
   if @earliest_deadline >= end { return none }
 
   var earliest = no_deadline
@@ -137,33 +171,35 @@ fn Belt.deadline_before(edit self, end: Int) -> Int? {
 }
 
 // Moves everything along. The cost depends on what's on the belt, and not on the distance.
-pub fn Belt.advance(edit self, distance: Length) {
-  claim @has_moved(old self, distance)
-  claim @has_moved_line(old self, distance)
-  claim @has_gone_around(old self, distance)
-  claim @has_no_holes(old self, distance) and @is_ready_if_empty(old self, distance)
-  claim every trip in @trips { (old self).leads_to(trip, distance) }
-  claim every id: Int {
-    if @holds(id) { (old self).holds(id) }
-  }
+fn Belt.advance(edit self, distance: Length) {
+  spec start = (old self).state()
+  claim identical(@state(), start.advanced(distance))
+  claim every message in @waiting { start.has_in_line(message) }
 
-  claim every id: Int {
-    if @is_waiting(id) { (old self).is_waiting(id) }
-  }
-
-  claim every message: Message<T> {
-    if @carries(message) { (old self).carries(message) }
-  }
-
+  proof advancing_is_sound(start, distance)
+  proof settling_keeps_the_lane(start.moved(distance))
   length = @length
   for edit trip in @trips { trip.travelled += distance }
+  prove identical(@trips, start.trips.map(trip => trip.moved(distance)))
   @trips.retain(trip => not trip.has_crossed(length))
-
   @next_position += distance
-  @next_position -= skip_rounds(edit @waiting, @gap, @next_position - length)
-  proof each_has_room(old @waiting.items(), @gap)
-  prove @has_gone_around(old self, distance) by {
-    skipping_keeps_in_step(old self, distance, old @next_position + distance - @next_position)
+  prove identical(@state(), start.moved(distance))
+
+  // Nobody could see the whole rounds that fit between the lane's far end and the front of the
+  // line. Each pass at least halves the round or takes a quarter off that stretch, so there are
+  // few.
+  while round_within(@waiting, @gap, @next_position - length) is some(round) {
+    invariant identical(@state().settled(), start.advanced(distance))
+    invariant -(1 << 101) <= @next_position <= 1 << 101 and @waiting.size <= old @waiting.size
+    decreases @next_position
+
+    rounds = (@next_position - length) / round
+    prove rounds > 0 and rounds * round <= @next_position - length
+    proof rounds_only_get_shorter(@waiting.items(), @gap, rounds)
+    proof rounds_go_unseen(@state(), rounds)
+    spec next = @state().after_unseen(rounds)
+    @next_position -= go_around(edit @waiting, @gap, rounds)
+    prove identical(@state(), next)
   }
 
   // Only what's left of this round can cross unseen. Each turn after that adds a trip.
@@ -174,70 +210,23 @@ pub fn Belt.advance(edit self, distance: Length) {
   }
 
   while @waiting.first() is some(next) and @next_position > next.lead {
-    invariant @next_position
-      <= distance + if @waiting.first() is some(first) { first.lead } else { 0 }
-
-    // Starting a trip leaves the others as they are.
-    invariant @keeps_gaps() and @has_moved(old self, distance)
-
-    // The first invariant limits how far in a new trip can start.
-    invariant every each in @trips { (old self).leads_to(each, distance) }
-    invariant every each in @waiting { (old self).is_waiting(each.id) }
-
-    invariant @next_position >= -(1 << 101) and @has_no_stray_copies()
-    invariant every each in @trips { @shows(each.message, each.travelled) }
-    invariant every each in @trips { (old self).carries(each.message) }
-    invariant every each in @waiting { (old self).carries(each) }
-
-    // Leaving the line doesn't change a message's position.
-    invariant every each in old @waiting {
-      position = (old self).place(each.id) + distance
-      (@is_in_line(each, position) or @has_entered(each, position))
-        and if each.repeats() { @is_in_line(each, @place(each.id)) }
-    }
-
-    invariant @has_gone_around(old self, distance)
-
-    // Each message enters right behind the one before, until the line runs out.
-    invariant (old self).is_closed_up(@trips, @next_position, distance)
-    invariant (old self).keeps_its_end(@waiting.items(), @next_position, distance)
-
+    invariant identical(@state().settled(), start.advanced(distance))
     invariant unseen >= 0
       and is_within_turns(@next_position - length, @waiting.items(), unseen, @gap)
     invariant turns + unseen <= old @waiting.size + @trips.size
-
     decreases @next_position
 
-    spec turns += 1
-    spec line = @waiting.items()
-    spec front = @next_position
-    spec under_way = @trips
+    spec now = @state()
+    proof one_turn_less(@next_position - length, @waiting.items(), unseen, @gap)
     message = @waiting.pop_front() else panic("a message is waiting")
     trip = Trip { message, travelled: @next_position }
     @next_position -= message.length + @gap
     if message.after_trips(1) is some(again) { @waiting.push_back(again) }
     if not trip.has_crossed(length) { @trips.push(trip) }
 
-    // These two keep the search for a proof of the invariants short.
-    prove @has_entered(line[0], front)
-    prove every earlier in under_way {
-      any each in @trips { identical(each, earlier) }
-    }
-
-    proof one_turn_less(front - length, line, unseen, @gap, @waiting.items())
-    proof entering_leaves_no_hole(old self, under_way, line[0], front, @trips, distance)
-    proof entering_keeps_the_end(old self, line, front, @waiting.items(), distance)
+    prove identical(@state(), now.after_turn())
+    spec turns += 1
     spec unseen = max(unseen - 1, 0)
-
-    prove every each in line[1..] {
-      @is_in_line(each, front - room_ahead(line, each.id, @gap))
-    } by {
-      joining_delays_nobody(line[1..], line[0], @gap)
-    }
-
-    prove @has_gone_around(old self, distance) by {
-      rejoining_costs_a_round(line, front, @gap, old self, distance)
-    }
   }
 
   // However far the belt goes, the loop runs once at most for each message and each visible trip.
@@ -245,29 +234,24 @@ pub fn Belt.advance(edit self, distance: Length) {
 
   // An idle belt doesn't save up distance, or its next message would appear in mid-screen.
   if @waiting.is_empty() { @next_position = min(@next_position, 0) }
-}
-
-// The front of the line is `beyond` past the far end of the lane. This takes the line through each
-// whole round that fits in that stretch, where nobody could see it, and returns their length.
-fn skip_rounds<T: Owned + Copy>(edit line: Deque<Message<T>>, gap: Length, beyond: Ticks) -> Ticks {
-  require gap > 0, beyond <= 1 << 102
-
-  // Each pass leaves either a round of half the length or three quarters of the stretch, at most.
-  // So there are few, however many messages run out of trips on the way.
-  var skipped: Ticks = 0
-  while round_within(line, gap, beyond - skipped) is some(round) {
-    skipped += go_around(edit line, gap, (beyond - skipped) / round)
-  }
-
-  skipped
+  prove identical(@state(), start.advanced(distance))
 }
 
 // Returns the length of the line's next round, if it has one and that's no more than `limit`.
 fn round_within<T: Owned + Copy>(line: Deque<Message<T>>, gap: Length, limit: Ticks) -> Ticks? {
   require gap > 0, limit <= 1 << 102
 
+  spec length = room(line.items(), gap)
+  claim if result is some(round) {
+    round == length and 0 < round <= limit
+  } else {
+    line.size == 0 or length > limit
+  }
+
   var round: Ticks = 0
-  for message in line {
+  for done, message in line {
+    invariant done <= round <= max(limit, 0) and round + room(line.items()[done..], gap) == length
+
     round += message.length + gap
     if round > limit { return none }
   }
@@ -279,9 +263,20 @@ fn round_within<T: Owned + Copy>(line: Deque<Message<T>>, gap: Length, limit: Ti
 // of them as it has trips left.
 fn go_around<T: Owned + Copy>(edit line: Deque<Message<T>>, gap: Length, rounds: Ticks) -> Ticks {
   require rounds > 0
+  proved require room_for_rounds(line.items(), gap, rounds) <= 1 << 102
+
+  spec before = (old line).items()
+  claim identical(line.items(), after_rounds(before, rounds))
+  claim result == room_for_rounds(before, gap, rounds)
 
   var distance: Ticks = 0
-  for _ in 0..line.size {
+  for _done in 0..line.size {
+    invariant identical(line.items(), before[_done..] + after_rounds(before[.._done], rounds))
+    invariant distance >= 0
+      and distance + room_for_rounds(before[_done..], gap, rounds)
+        == room_for_rounds(before, gap, rounds)
+
+    proof rounds_only_get_shorter(before[_done + 1..], gap, rounds)
     message = line.pop_front() else panic("a message is waiting")
     trips = if message.trips_left is some(left) { min(left, rounds) } else { rounds }
     distance += trips * (message.length + gap)
@@ -302,11 +297,19 @@ pub fn Belt.withdraw(edit self, id: Int) {
     @is_waiting(other) == ((old self).is_waiting(other) and other != id)
   }
 
-  claim @has_dropped(old self, id)
+  claim @state().has_dropped((old self).state(), id)
 
-  proof leaving_delays_nobody(@waiting.items(), id, @gap)
-
+  proof leaving_is_sound(@state(), message => message.id == id)
   @remove_where(message => message.id == id)
+}
+
+// Withdraws the messages whose deadline is this field.
+fn Belt.expire(edit self, field: Int) {
+  claim identical(@state(), (old self).state().expired(field))
+  claim @state().has_no_deadline_before(field + 1) and @state().delays_nobody((old self).state())
+
+  proof leaving_is_sound(@state(), message => message.deadline <= field)
+  @remove_where(message => message.deadline <= field)
 }
 
 inline fn Belt.remove_where(edit self, leaves: pure fn(Message<T>) -> Bool) {
@@ -355,185 +358,18 @@ inline fn find_where<T: Owned + Copy>(
 pub proof fn waits_its_turn<T: Owned + Copy>(belt: Belt<T>, turn: Size) {
   require turn + 1 < belt.waiting.size
 
-  spec ahead = belt.waiting[turn]
-  claim belt.place(belt.waiting[turn + 1].id) == belt.place(ahead.id) - ahead.length - belt.gap
+  spec (state, ahead) = (belt.state(), belt.waiting[turn])
+  claim state.place(belt.waiting[turn + 1].id) == state.place(ahead.id) - ahead.length - belt.gap
 
   neighbors_are_a_gap_apart(belt.waiting.items(), turn, belt.gap)
 }
 
-// The claims are written in the terms below. These say what is on a belt.
+// Claims are written in these terms, and those of belt_state.stet.
 
 // It has no messages, and the next one starts from the edge.
 pub spec fn Belt.is_idle(self) -> Bool {
   @trips.size == 0 and @waiting.size == 0 and @next_position == 0
 }
 
-pub spec fn Belt.is_visible(self, id: Int) -> Bool {
-  any trip in @trips { trip.message.id == id }
-}
-
-pub spec fn Belt.holds(self, id: Int) -> Bool {
-  @is_visible(id) or any message in @waiting { message.id == id }
-}
-
-pub spec fn Belt.carries(self, message: Message<T>) -> Bool {
-  (any each in @waiting { identical(each, message) })
-    or any trip in @trips { identical(trip.message, message) }
-}
-
-// A message is in line at most once, and only one that repeats can be in two places.
-spec fn Belt.has_no_stray_copies(self) -> Bool {
-  (every i, a in @waiting.items() {
-    every j, b in @waiting.items() { i == j or a.id != b.id }
-  })
-    and every i, trip in @trips {
-      (every each in @waiting { trip.message.can_be_beside(each) })
-        and every j, other in @trips { i == j or trip.message.can_be_beside(other.message) }
-    }
-}
-
-pub spec fn Message.repeats(self) -> Bool { @trips_left != 1 }
-
-spec fn Message.can_be_beside(self, other: Message<T>) -> Bool {
-  @id != other.id or (@repeats() and identical(self, other))
-}
-
-// These say where a message is.
-
-pub spec fn Belt.is_at(self, message: Message<T>, position: Int) -> Bool {
-  if position <= message.lead {
-    @is_in_line(message, position)
-  } else {
-    @has_entered(message, position)
-  }
-}
-
-spec fn Belt.is_in_line(self, message: Message<T>, position: Int) -> Bool {
-  @place(message.id) == position and any each in @waiting { identical(each, message) }
-}
-
-// It's on a trip at that position, unless that's past the end of the lane.
-spec fn Belt.has_entered(self, message: Message<T>, position: Int) -> Bool {
-  if position >= @length + message.length { return message.repeats() or not @holds(message.id) }
-  position > message.lead and any trip in @trips {
-    identical(trip.message, message) and trip.travelled == position
-  }
-}
-
-// At that position, the message's ink has passed the edge and its tail hasn't left the lane.
-pub spec fn Belt.shows(self, message: Message<T>, position: Int) -> Bool {
-  message.lead < position < @length + message.length
-}
-
-// The position of a waiting message. It's behind the first in line by the length and the gap of
-// each one that's ahead of it.
-pub spec fn Belt.place(self, id: Int) -> Int {
-  @next_position - room_ahead(@waiting.items(), id, @gap)
-}
-
-spec fn room_ahead<T: Owned + Copy>(line: [Message<T>], id: Int, gap: Length) -> Int {
-  claim result >= 0
-  claim if every message in line { message.id != id } { result == room(line, gap) }
-
-  first = line.first() else return 0
-  if first.id == id { 0 } else { first.length + gap + room_ahead(line[1..], id, gap) }
-}
-
-spec fn room<T: Owned + Copy>(line: [Message<T>], gap: Length) -> Int {
-  line.sum(message => message.length + gap)
-}
-
-spec fn repeating<T: Owned + Copy>(line: [Message<T>]) -> [Message<T>] {
-  line.filter(message => message.repeats())
-}
-
-spec fn is_whole_rounds(distance: Int, round: Int) -> Bool {
-  if round > 0 { distance % round == 0 } else { distance == 0 }
-}
-
-spec fn Belt.round(self) -> Int { room(@waiting.items(), @gap) }
-
-// No message runs into the one ahead, and nor will the next one to enter.
-spec fn Belt.keeps_gaps(self) -> Bool {
-  (every trip in @trips { trip.tail() - @next_position >= @gap })
-    and every later in 0..@trips.size {
-      every earlier in 0..later { @trips[earlier].tail() - @trips[later].travelled >= @gap }
-    }
-}
-
-spec fn Trip.tail(self) -> Int { @travelled - @message.length }
-
-// These say how a call changed the belt.
-
-// One message has joined the back of the line, and the others are where they were.
-pub spec fn Belt.has_one_more(self, before: Belt<T>) -> Bool {
-  @waiting.size == before.waiting.size + 1
-    and identical(@waiting.items()[..before.waiting.size], before.waiting.items())
-    and every message in @waiting { @place(message.id) == before.place(message.id) }
-}
-
-// The rest of the line keeps its order, and none of it is further back.
-pub spec fn Belt.has_dropped(self, before: Belt<T>, id: Int) -> Bool {
-  identical(@waiting.items(), before.waiting.items().filter(message => message.id != id))
-    and every message in @waiting { @place(message.id) >= before.place(message.id) }
-}
-
-// Each trip has gone exactly `distance` further, and is only over if that took its tail out of the
-// lane.
-pub spec fn Belt.has_moved(self, before: Belt<T>, distance: Int) -> Bool {
-  every earlier in before.trips { @has_entered(earlier.message, earlier.travelled + distance) }
-}
-
-// Each message that was waiting is exactly `distance` further along. It has started a trip if that
-// took its ink past the edge, and otherwise it's still waiting. One that repeats stays in line.
-pub spec fn Belt.has_moved_line(self, before: Belt<T>, distance: Int) -> Bool {
-  every message in before.waiting {
-    @is_at(message, before.place(message.id) + distance)
-      and if message.repeats() { @is_in_line(message, @place(message.id)) }
-  }
-}
-
-// If all the messages in line repeat, each has gone exactly `distance` further, less a whole number
-// of rounds. So a ticker doesn't drift from one round to the next.
-pub spec fn Belt.has_gone_around(self, before: Belt<T>, distance: Int) -> Bool {
-  if before.round() <= 0 or any message in before.waiting { not message.repeats() } { return true }
-  before.is_in_step(@waiting.items(), @next_position, @gap, distance)
-}
-
-spec fn Belt.is_in_step(self, line: [Message<T>], front: Int, gap: Length, distance: Int) -> Bool {
-  opaque
-
-  @round() > 0 and room(line, gap) == @round() and every message in line {
-    position = front - room_ahead(line, message.id, gap)
-    message.repeats() and (@place(message.id) + distance - position) % @round() == 0
-  }
-}
-
-// Behind the message that was first in line, each one is exactly the gap behind another, or else
-// that one's place is past the end of the lane. So no copy of a message that repeats is missing.
-pub spec fn Belt.has_no_holes(self, before: Belt<T>, distance: Int) -> Bool {
-  (every trip in @trips { before.is_close_behind(@trips, trip.travelled, distance) })
-    and (@waiting.size == 0 or before.is_close_behind(@trips, @next_position, distance))
-}
-
-spec fn Belt.is_close_behind(self, trips: [Trip<T>], position: Int, distance: Int) -> Bool {
-  position >= @next_position + distance
-    or position + @gap >= @length
-    or any ahead in trips { ahead.tail() == position + @gap }
-}
-
-// If the line has run out, the next message will start from the edge, or exactly the gap behind the
-// last one if that's further back.
-pub spec fn Belt.is_ready_if_empty(self, before: Belt<T>, distance: Int) -> Bool {
-  @waiting.size > 0 or @next_position == min(before.next_position + distance - before.round(), 0)
-}
-
-// A trip was under way already, or else its message was waiting and has slid in from the edge.
-pub spec fn Belt.leads_to(self, trip: Trip<T>, distance: Int) -> Bool {
-  (@is_waiting(trip.message.id) and trip.travelled <= trip.message.lead + distance)
-    or any earlier in @trips { trip.follows(earlier, distance) }
-}
-
-spec fn Trip.follows(self, earlier: Trip<T>, distance: Int) -> Bool {
-  identical(@message, earlier.message) and @travelled == earlier.travelled + distance
-}
+pub spec fn Belt.is_visible(self, id: Int) -> Bool { @state().is_visible(id) }
+pub spec fn Belt.holds(self, id: Int) -> Bool { @state().holds(id) }

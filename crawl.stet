@@ -91,6 +91,8 @@ pub type Screen {
       if each.belt.holds(serial) { serial < @messages_added }
     }
   }
+  // No message is still in line after its deadline.
+  claim every each in @lanes { each.belt.state().has_no_deadline_before(@fields_elapsed) }
   // A message that's gone never comes back.
   claim every pub method {
     every message: MessageId {
@@ -167,19 +169,27 @@ pub fn Screen.add(
   trips: TripCount? = none,
   deadline: Int? = none,
 ) -> MessageId fails DoesNotFit {
+  spec is_late = deadline is some(field) and field < old @fields_elapsed
   claim @has_same_trips(old self)
-  claim if succeeds { @status(result) == :waiting }
+  claim if succeeds {
+    @status(result) == if is_late { :gone } else { :waiting }
+  }
+
   claim (old @lanes).get(to.index) is some(target)
     and succeeds == lane.fits(old text, target.motion, target.area)
   claim if fails {
     identical(self, old self)
+  } else if is_late {
+    @is_gone(result) and identical(@lanes, old @lanes)
   } else {
     result.lane == to.index
       and @changes_only(to.index, old self)
-      and @lanes[to.index].belt.has_one_more((old @lanes)[to.index].belt)
+      and @lanes[to.index].belt.state().has_one_more((old @lanes)[to.index].belt.state())
       and @lanes[to.index].belt.waiting.last() is some(added)
       and added.id == result.serial
       and added.trips_left == if trips is none and not repeats { 1 } else { trips }
+      and added.deadline == (deadline else belt.no_deadline)
+      and not added.is_sent_next
       and identical(added.content.strip, old text)
       and added.content.color == color
   }
@@ -234,7 +244,7 @@ pub fn Screen.withdraw(edit self, message: MessageId) {
   claim if (old self).status(message) == :waiting { @is_gone(message) }
   claim @changes_only(message.lane, old self)
   claim @lanes.get(message.lane) is some(its)
-    and its.belt.has_dropped((old @lanes)[message.lane].belt, message.serial)
+    and its.belt.state().has_dropped((old @lanes)[message.lane].belt.state(), message.serial)
 
   @lane(message.lane).withdraw(message.serial)
 }
@@ -342,7 +352,9 @@ spec fn Screen.changes_only(self, index: Int, before: Screen) -> Bool {
 spec fn Screen.has_moved(self, before: Screen, fields: Int) -> Bool {
   @fields_elapsed == before.fields_elapsed + fields
     and @lanes.size == before.lanes.size
-    and every i, earlier in before.lanes { @lanes[i].has_moved(earlier, fields) }
+    and every i, earlier in before.lanes {
+      @lanes[i].has_moved(earlier, before.fields_elapsed, fields)
+    }
 }
 
 // Each pixel is what the lanes' visible messages make of a clear one, with later lanes on top.

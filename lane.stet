@@ -100,6 +100,8 @@ internal fn Lane.withdraw(edit self, id: Int) { @belt.withdraw(id) }
 internal fn Lane.send_next(edit self, id: Int) fails NotInLine { @belt.send_next(id) }
 
 internal fn Lane.advance(edit self, first: Size, fields: u32) {
+  proved require @belt.state().has_no_deadline_before(first)
+
   @belt.pass_fields(first, fields, @rate.ticks_per_field(@speed))
 }
 
@@ -183,16 +185,17 @@ internal spec fn Lane.is_position(self, id: Int, answer: Distance?) -> Bool {
   answer is some(distance) and distance.equals(ticks, @rate.ticks_per_pixel())
 }
 
-// Each message, visible or waiting, has moved by the lane's speed for that many fields, and none
-// has jumped in.
-internal spec fn Lane.has_moved(self, before: Lane, fields: Int) -> Bool {
-  distance = before.rate.ticks_per_field(before.speed) * fields
-  @belt.has_moved(before.belt, distance)
-    and @belt.has_moved_line(before.belt, distance)
-    and @belt.has_gone_around(before.belt, distance)
-    and @belt.has_no_holes(before.belt, distance)
-    and @belt.is_ready_if_empty(before.belt, distance)
-    and every trip in @belt.trips { before.belt.leads_to(trip, distance) }
+// The lane is as it would be after each of the fields from `first` on, one at a time. Each visible
+// message has moved by the lane's speed for that long, and none has jumped in or started late. So
+// has each waiting one, unless a deadline went by.
+internal spec fn Lane.has_moved(self, before: Lane, first: Int, fields: Int) -> Bool {
+  (now, start) = (@belt.state(), before.belt.state())
+  (step, end) = (before.rate.ticks_per_field(before.speed), first + fields)
+  identical(now, start.after_fields(first, end, step))
+    and now.has_moved(start, step * fields)
+    and now.has_nothing_new(start, step * fields)
+    and now.has_no_late_trips(start, first, end, step)
+    and if start.has_no_deadline_before(end) { now.has_fed_line(start, step * fields) }
 }
 
 // What those trips make of the frame's pixel at (x, y). They only reach the lane's own area.

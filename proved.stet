@@ -1,10 +1,10 @@
 // What a caller sees over several calls. These follow from the claims in crawl.stet, and are stated
 // only in terms of what the caller gives and gets. Nothing calls them.
 
-import ./belt { Message }
+import ./belt { Belt, Message, State }
 import ./crawl { Area, Dimension, Distance, FieldRate, MessageId, Motion, Screen, Speed, Status }
 import ./crawl { Strip }
-import ./lane { Look }
+import ./lane { Lane, Look }
 
 pub data Report { status: Status, position: Distance? }
 
@@ -33,12 +33,16 @@ pub fn follows_its_speeds(
   spec added = screen.lane_of(message)?.belt.waiting.last()
   prove is_at(screen, message, added, 0)
 
+  spec at_start = screen
   screen.skip_fields(fields)
+  proof moves_on(at_start, screen, message, added, 0, fields)
   prove is_at(screen, message, added, covered(first, fields, rate))
 
   screen.set_speed(target, second)
   prove is_at(screen, message, added, covered(first, fields, rate))
+  spec at_change = screen
   _ = screen.draw_field()
+  proof moves_on(at_change, screen, message, added, covered(first, fields, rate), 1)
   proof is_reported(screen, message, added, travelled)
 
   report(screen, message)
@@ -69,7 +73,9 @@ pub fn follows_the_one_ahead(
   spec added = screen.lane_of(message)?.belt.waiting.last()
   prove is_at(screen, message, added, -delay * pixel(rate))
 
+  spec at_start = screen
   screen.skip_fields(fields)
+  proof moves_on(at_start, screen, message, added, -delay * pixel(rate), fields)
   proof is_reported(screen, message, added, travelled)
 
   report(screen, message)
@@ -116,9 +122,73 @@ spec fn is_at(screen: Screen, id: MessageId, added: Message<Look>?, position: In
   screen.lane_of(id) is some(its)
     and added is some(message)
     and id.has_serial(message.id)
-    and not message.repeats()
     and lane.is_measured(message, its.motion, its.area, its.rate)
-    and its.belt.is_at(message, position)
+    and is_on_course(its.belt.state(), message, position)
+}
+
+// The message only ever had one trip, and nothing in line has a deadline.
+spec fn is_on_course(state: State<Look>, message: Message<Look>, position: Int) -> Bool {
+  opaque
+
+  state.is_at(message, position)
+    and message.trips_left == 1
+    and state.has_no_deadline_before(belt.no_deadline)
+    and (every each in state.line { each.id != message.id or each.trips_left == 1 })
+    and every trip in state.trips {
+      trip.message.id != message.id or trip.message.trips_left == 1
+    }
+}
+
+proof fn stays_on_course(
+  before: Lane,
+  after: Lane,
+  message: Message<Look>,
+  position: Int,
+  first: Size,
+  fields: u32,
+) {
+  require is_on_course(before.belt.state(), message, position),
+    after.has_moved(before, first, fields)
+  require after.belt.length == before.belt.length
+
+  spec distance = covered(before.speed, fields, before.rate)
+  claim is_on_course(after.belt.state(), message, position + distance)
+
+  prove distance >= 0 and distance == before.rate.ticks_per_field(before.speed) * fields
+  prove before.belt.state().has_no_deadline_before(first + fields)
+  prove after.belt.state().is_at(message, position + distance)
+}
+
+proof fn moves_on(
+  before: Screen,
+  after: Screen,
+  id: MessageId,
+  added: Message<Look>?,
+  position: Int,
+  fields: u32,
+) {
+  require is_at(before, id, added, position)
+  require before.lane_of(id) is some(was)
+    and after.lane_of(id) is some(its)
+    and its.has_same_layout(was)
+    and its.rate == was.rate
+    and its.has_moved(was, before.fields_elapsed, fields)
+
+  claim before.lane_of(id) is some(its)
+    and is_at(after, id, added, position + covered(its.speed, fields, its.rate))
+
+  if before.lane_of(id) is some(was) and after.lane_of(id) is some(its) and added is some(message) {
+    stays_on_course(was, its, message, position, before.fields_elapsed, fields)
+  }
+}
+
+proof fn is_the_only_copy(on: Belt<Look>, message: Message<Look>, position: Int) {
+  require is_on_course(on.state(), message, position)
+
+  spec shows = on.state().shows(message, position)
+  claim on.is_visible(message.id) == shows
+  claim on.holds(message.id) == (shows or position <= message.lead)
+  claim every trip in on.trips { trip.message.id != message.id or trip.travelled == position }
 }
 
 proof fn is_reported(screen: Screen, id: MessageId, added: Message<Look>?, position: Int) {
@@ -128,4 +198,8 @@ proof fn is_reported(screen: Screen, id: MessageId, added: Message<Look>?, posit
     and added is some(message)
     and report(screen, id)
       .is_right_for(position, message.content.strip, its.motion, its.area, its.rate)
+
+  if screen.lane_of(id) is some(its) and added is some(message) {
+    is_the_only_copy(its.belt, message, position)
+  }
 }
