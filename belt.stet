@@ -320,11 +320,21 @@ inline fn Belt.remove_where(edit self, leaves: pure fn(Message<T>) -> Bool) {
 
 // Moves a message ahead of all the others in line, except those that were sent next before it.
 pub fn Belt.send_next(edit self, id: Int) fails NotInLine {
+  claim never panics
+  claim fails == not (old self).is_waiting(id)
+  claim if fails {
+    identical(self, old self)
+  } else {
+    @state().has_sent_next((old self).state(), id)
+  }
+
   from = @turn_of(id)
   if @waiting[from].is_sent_next { return }
 
-  to = find_where(@waiting, message => not message.is_sent_next) else panic("this one isn't")
+  to = find_where(@waiting, message => not message.is_sent_next)
+    else panic("the message itself hasn't been sent next")
   if to == 0 and from > 0 { @next_position = min(@next_position, 0) }
+  proof sent_next_are_a_prefix(@waiting.items(), to, from)
   message = @waiting.remove(from)
   @waiting.insert(to, Message { ..message, is_sent_next: true })
 }
@@ -332,6 +342,12 @@ pub fn Belt.send_next(edit self, id: Int) fails NotInLine {
 // Gives the message that has this turn new words. Its trips that have started keep the old ones.
 pub fn Belt.correct(edit self, turn: Size, length: Length, lead: Length, take content: T) {
   require turn < @waiting.size, lead <= length
+
+  claim @state().has_corrected((old self).state(), turn)
+  claim @waiting.get(turn) is some(message)
+    and message.length == length
+    and message.lead == lead
+    and identical(message.content, old content)
 
   // Going back to the edge could keep a message that's often corrected from ever getting on.
   if turn == 0 { @next_position = min(@next_position, lead) }

@@ -250,6 +250,38 @@ pub spec fn State.has_dropped(self, before: State<T>, id: Int) -> Bool {
   identical(self, before.without(message => message.id == id)) and @delays_nobody(before)
 }
 
+// The message is behind those that were sent next before it, and ahead of the rest. A new first in
+// line starts from the edge, or from further back. Sending it again changes nothing.
+pub spec fn State.has_sent_next(self, before: State<T>, id: Int) -> Bool {
+  any message in before.line {
+    ahead = before.line.filter(each => each.is_sent_next)
+    behind = before.line.filter(each => not each.is_sent_next and each.id != id)
+    line = ahead + [Message { ..message, is_sent_next: true }] + behind
+    front = if line[0].id == before.line[0].id { before.front } else { min(before.front, 0) }
+    message.id == id
+      and identical(
+        self,
+        if message.is_sent_next { before } else { State { ..before, line, front } },
+      )
+  }
+}
+
+// Only the words of the message that has that turn have changed. The first in line is where it was,
+// or else as far forward as keeps its ink from being past the edge.
+pub spec fn State.has_corrected(self, before: State<T>, turn: Int) -> Bool {
+  if not (0 <= turn < @line.size and @line.size == before.line.size) { return false }
+  new = @line[turn]
+  message = Message {
+    ..before.line[turn],
+    length: new.length,
+    lead: new.lead,
+    content: new.content,
+  }
+
+  front = min(before.front, @line[0].lead)
+  identical(self, State { ..before, line: before.line.with_item_at(turn, message), front })
+}
+
 // Each trip has gone exactly `distance` further, and is only over if that took its tail out of the
 // lane.
 pub spec fn State.has_moved(self, before: State<T>, distance: Int) -> Bool {

@@ -110,6 +110,8 @@ pub type Screen {
   }
   // No other call changes whose turn it is, or a field that's waiting to be mixed.
   claim every pub method except [draw_field, skip_fields] { @fields_elapsed == old @fields_elapsed }
+  // Nor does one move, change or remove a copy that's on the screen.
+  claim every pub method except [draw_field, skip_fields] { @has_same_trips(old self) }
   claim every pub method except [draw_field] {
     identical(@top, old @top) and identical(@bottom, old @bottom)
   }
@@ -131,7 +133,6 @@ pub fn Screen.add_lane(
   speed: Speed,
   gap: Dimension = 32,
 ) -> LaneId fails OffScreen {
-  claim @has_same_trips(old self)
   claim fails == (area.left + area.width > @format.width or area.top + area.height > @format.height)
   claim if fails {
     identical(self, old self)
@@ -170,7 +171,6 @@ pub fn Screen.add(
   deadline: Int? = none,
 ) -> MessageId fails DoesNotFit {
   spec is_late = deadline is some(field) and field < old @fields_elapsed
-  claim @has_same_trips(old self)
   claim if succeeds {
     @status(result) == if is_late { :gone } else { :waiting }
   }
@@ -232,6 +232,14 @@ pub data InLine { message: MessageId, trips_left: TripCount? }
 
 // Returns a lane's messages that are in line, from first to last.
 pub fn Screen.order(self, of: LaneId) -> List<InLine> {
+  claim @lanes.get(of.index) is some(its)
+    and result.size == its.belt.waiting.size
+    and every turn, entry in result {
+      message = its.belt.waiting[turn]
+      entry.message == MessageId { lane: of.index, serial: message.id }
+        and entry.trips_left == message.trips_left
+    }
+
   @lane(of.index).belt.waiting.map(each => InLine {
     message: MessageId { lane: of.index, serial: each.id },
     trips_left: each.trips_left,
@@ -240,7 +248,7 @@ pub fn Screen.order(self, of: LaneId) -> List<InLine> {
 
 // A message that's visible finishes its trip, and doesn't repeat. One that's waiting never appears.
 pub fn Screen.withdraw(edit self, message: MessageId) {
-  claim @has_same_trips(old self) and @status(message) != :waiting
+  claim @status(message) != :waiting
   claim if (old self).status(message) == :waiting { @is_gone(message) }
   claim @changes_only(message.lane, old self)
   claim @lanes.get(message.lane) is some(its)
@@ -252,6 +260,15 @@ pub fn Screen.withdraw(edit self, message: MessageId) {
 // Moves a message ahead of all the others in line, except those that were sent next before it and
 // haven't started that trip. It lasts for one trip, and sending it again meanwhile changes nothing.
 pub fn Screen.send_next(edit self, message: MessageId) fails NotInLine {
+  claim @changes_only(message.lane, old self)
+  claim fails == not (old self).is_in_line(message)
+  claim if fails {
+    identical(self, old self)
+  } else {
+    @lanes.get(message.lane) is some(its)
+      and its.belt.state().has_sent_next((old @lanes)[message.lane].belt.state(), message.serial)
+  }
+
   @lane(message.lane).send_next(message.serial)
 }
 
@@ -259,12 +276,32 @@ pub fn Screen.send_next(edit self, message: MessageId) fails NotInLine {
 // that are on the screen finish as they were.
 pub fn Screen.correct(edit self, message: MessageId, take text: Frozen<Strip>, color: Color)
     fails NotInLine | DoesNotFit {
+  claim @changes_only(message.lane, old self)
+  claim if not (old self).is_in_line(message) {
+    fails NotInLine
+  } else if @lanes.get(message.lane) is some(its) and lane.fits(old text, its.motion, its.area) {
+    succeeds
+  } else {
+    fails DoesNotFit
+  }
+
+  claim if fails {
+    identical(self, old self)
+  } else {
+    @lanes.get(message.lane) is some(its) and any turn, each in its.belt.waiting.items() {
+      each.id == message.serial
+        and identical(each.content.strip, old text)
+        and each.content.color == color
+        and its.belt.state().has_corrected((old @lanes)[message.lane].belt.state(), turn)
+    }
+  }
+
   @lane(message.lane).correct(message.serial, Look { strip: text, color })
 }
 
 // The lane carries on from exactly where it is. A speed of 0 holds it still.
 pub fn Screen.set_speed(edit self, of: LaneId, speed: Speed) {
-  claim @has_same_trips(old self) and @changes_only(of.index, old self)
+  claim @changes_only(of.index, old self)
   claim @lanes.get(of.index) is some(its)
     and its.speed == speed
     and identical(its.belt, (old @lanes)[of.index].belt)
@@ -339,6 +376,10 @@ spec fn Screen.is_gone(self, message: MessageId) -> Bool {
     and not @lanes[message.lane].belt.holds(message.serial)
 }
 
+spec fn Screen.is_in_line(self, message: MessageId) -> Bool {
+  @lanes.get(message.lane) is some(its) and its.belt.state().is_waiting(message.serial)
+}
+
 spec fn Screen.has_same_trips(self, before: Screen) -> Bool {
   @lanes.size >= before.lanes.size
     and every i, earlier in before.lanes { identical(@lanes[i].belt.trips, earlier.belt.trips) }
@@ -380,3 +421,20 @@ spec fn picture(lanes: [Lane], x: Int, y: Int) -> Pixel {
 // proved.stet follows a message from one call to the next with these.
 internal spec fn Screen.lane_of(self, id: MessageId) -> Lane? { @lanes.get(id.lane) }
 internal spec fn MessageId.has_serial(self, serial: Int) -> Bool { @serial == serial }
+
+internal spec fn Screen.has_same_messages(self, other: Screen) -> Bool {
+  @fields_elapsed == other.fields_elapsed
+    and @lanes.size == other.lanes.size
+    and every i, its in @lanes { identical(its.belt.state(), other.lanes[i].belt.state()) }
+}
+
+internal spec fn Screen.is_after_fields(self, start: Screen, fields: Int) -> Bool {
+  @fields_elapsed == start.fields_elapsed + fields
+    and @format == start.format
+    and @lanes.size == start.lanes.size
+    and every i, earlier in start.lanes {
+      step = earlier.rate.ticks_per_field(earlier.speed)
+      expected = earlier.belt.state().after_fields(start.fields_elapsed, @fields_elapsed, step)
+      @lanes[i].speed == earlier.speed and identical(@lanes[i].belt.state(), expected)
+    }
+}

@@ -81,6 +81,21 @@ pub fn follows_the_one_ahead(
   report(screen, message)
 }
 
+// Skipping fields leaves every message just as drawing them would, whatever is on the screen.
+pub fn skips_as_it_draws(screen: Screen, fields: u32) -> (Screen, Screen) {
+  claim result.0.has_same_messages(result.1)
+
+  var skipped = copy screen, drawn = copy screen
+  skipped.skip_fields(fields)
+  for done in 0..fields {
+    invariant drawn.is_after_fields(screen, done)
+
+    _ = drawn.draw_field()
+  }
+
+  (skipped, drawn)
+}
+
 // Distances here are fractions of a pixel, which all have this denominator.
 spec fn pixel(rate: FieldRate) -> Int { rate.fields * 1000 }
 

@@ -46,6 +46,25 @@ proof fn neighbors_are_a_gap_apart<T: Owned + Copy>(line: [Message<T>], turn: Si
   if turn > 0 { neighbors_are_a_gap_apart(line[1..], turn - 1, gap) }
 }
 
+proof fn sent_next_are_a_prefix<T: Owned + Copy>(line: [Message<T>], count: Size, turn: Size) {
+  require count <= turn < line.size, has_distinct_ids(line)
+  require every i, each in line { each.is_sent_next == (i < count) }
+
+  spec id = line[turn].id
+  claim identical(line.filter(each => each.is_sent_next), line[..count])
+  claim identical(
+    line.filter(each => not each.is_sent_next and each.id != id),
+    line.without(turn)[count..],
+  )
+
+  if turn > 0 {
+    sent_next_are_a_prefix(line[1..], max(count - 1, 0), turn - 1)
+  } else {
+    prove every each in line[1..] { not each.is_sent_next and each.id != id }
+    prove identical(line[1..].filter(each => not each.is_sent_next and each.id != id), line[1..])
+  }
+}
+
 // The distance is less than the room that the first `turns` messages take.
 spec fn is_within_turns<T: Owned + Copy>(
   distance: Int,
