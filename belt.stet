@@ -185,16 +185,14 @@ fn Belt.advance(edit self, distance: Length) {
   @next_position += distance
   prove identical(@state(), start.moved(distance))
 
-  // Nobody could see the whole rounds that fit between the lane's far end and the front of the
-  // line. Each pass at least halves the round or takes a quarter off that stretch, so there are
-  // few.
+  // Nobody could see the whole rounds that fit between the lane's far end and the line's front.
+  // Each pass halves the round or takes a quarter off that stretch, so there are only a few.
   while round_within(@waiting, @gap, @next_position - length) is some(round) {
     invariant identical(@state().settled(), start.advanced(distance))
     invariant -(1 << 101) <= @next_position <= 1 << 101 and @waiting.size <= old @waiting.size
     decreases @next_position
 
     rounds = (@next_position - length) / round
-    prove rounds > 0 and rounds * round <= @next_position - length
     proof rounds_only_get_shorter(@waiting.items(), @gap, rounds)
     proof rounds_go_unseen(@state(), rounds)
     spec next = @state().after_unseen(rounds)
@@ -205,12 +203,10 @@ fn Belt.advance(edit self, distance: Length) {
   // Only what's left of this round can cross unseen. Each turn after that adds a trip.
   spec var unseen = @waiting.size
   spec var turns = 0
-  prove is_within_turns(@next_position - length, @waiting.items(), unseen, @gap) by {
-    unfold is_within_turns(@next_position - length, @waiting.items(), unseen, @gap) 1
-  }
-
   while @waiting.first() is some(next) and @next_position > next.lead {
     invariant identical(@state().settled(), start.advanced(distance))
+
+    // Once `unseen` is 0, the front of the line is short of the lane's far end.
     invariant unseen >= 0
       and is_within_turns(@next_position - length, @waiting.items(), unseen, @gap)
     invariant turns + unseen <= old @waiting.size + @trips.size
@@ -234,7 +230,6 @@ fn Belt.advance(edit self, distance: Length) {
 
   // An idle belt doesn't save up distance, or its next message would appear in mid-screen.
   if @waiting.is_empty() { @next_position = min(@next_position, 0) }
-  prove identical(@state(), start.advanced(distance))
 }
 
 // Returns the length of the line's next round, if it has one and that's no more than `limit`.

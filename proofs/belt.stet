@@ -60,7 +60,6 @@ proof fn sent_next_are_a_prefix<T: Owned + Copy>(line: [Message<T>], count: Size
   if turn > 0 {
     sent_next_are_a_prefix(line[1..], max(count - 1, 0), turn - 1)
   } else {
-    prove every each in line[1..] { not each.is_sent_next and each.id != id }
     prove identical(line[1..].filter(each => not each.is_sent_next and each.id != id), line[1..])
   }
 }

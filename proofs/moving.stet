@@ -19,8 +19,6 @@ proof fn advancing_keeps_trips<T: Owned + Copy>(start: State<T>, distance: Int) 
   claim end.has_moved(start, distance)
   claim end.has_nothing_new(start, distance)
 
-  moving_is_sound(start, distance)
-  moving_keeps_trips(start, distance)
   settling_keeps_trips(start, start.moved(distance), distance)
   settling_adds_nothing(start, start.moved(distance), distance)
 }
@@ -32,7 +30,6 @@ proof fn advancing_feeds_the_line<T: Owned + Copy>(start: State<T>, distance: In
 
   spec now = start.moved(distance)
   moving_is_sound(start, distance)
-  moving_keeps_trips(start, distance)
   prove every message in start.line {
     now.settled().is_at(message, start.place(message.id) + distance)
       and if message.trips_left is none { now.settled().is_waiting(message.id) }
@@ -57,14 +54,6 @@ proof fn moving_is_sound<T: Owned + Copy>(start: State<T>, distance: Int) {
   claim start.moved(distance).is_sound()
 }
 
-proof fn moving_keeps_trips<T: Owned + Copy>(start: State<T>, distance: Int) {
-  require start.is_sound(), distance >= 0
-
-  spec now = start.moved(distance)
-  claim every trip in now.trips { start.has_under_way(trip, distance) }
-  claim now.has_moved(start, distance)
-}
-
 proof fn a_turn_is_sound<T: Owned + Copy>(now: State<T>) {
   require now.is_sound(), now.is_due()
 
@@ -77,10 +66,7 @@ proof fn settling_is_sound<T: Owned + Copy>(now: State<T>) {
 
   claim now.settled().is_sound() and now.settled().is_settled()
 
-  if now.is_due() {
-    a_turn_is_sound(now)
-    settling_is_sound(now.after_turn())
-  }
+  if now.is_due() { settling_is_sound(now.after_turn()) }
 }
 
 proof fn settling_keeps_the_lane<T: Owned + Copy>(now: State<T>) {
@@ -109,12 +95,6 @@ proof fn settling_keeps_trips<T: Owned + Copy>(start: State<T>, now: State<T>, d
   require now.has_moved(start, distance)
 
   claim now.settled().has_moved(start, distance)
-
-  prove every trip in start.trips {
-    now.settled().has_entered(trip.message, trip.travelled + distance)
-  } by {
-    settling_keeps_an_entry(now, trip.message, trip.travelled + distance)
-  }
 }
 
 proof fn settling_adds_nothing<T: Owned + Copy>(start: State<T>, now: State<T>, distance: Int) {
@@ -141,9 +121,9 @@ proof fn settling_keeps_position<T: Owned + Copy>(
   claim now.settled().is_at(message, position)
 
   if not now.is_due() {
+    // The message is no further along than the first in line, so it's still waiting.
     prove position <= message.lead
   } else if now.line[0].id == message.id {
-    prove identical(now.line[0], message)
     settling_keeps_an_entry(now.after_turn(), message, position)
   } else {
     a_turn_is_sound(now)

@@ -87,7 +87,6 @@ proof fn rounds_go_unseen<T: Owned + Copy>(now: State<T>, rounds: Int) {
   rounds_only_get_shorter(now.line, now.gap, rounds)
   rounds_only_get_shorter(now.line, now.gap, 1)
   turns_go_unseen(now, now.line, [])
-  prove identical(now.settled(), now.after_unseen(1).settled())
   if rounds > 1 {
     rounds_add_up(now.line, now.gap, rounds)
     rounds_go_unseen(now.after_unseen(1), rounds - 1)
@@ -121,8 +120,6 @@ proof fn going_nowhere_changes_nothing<T: Owned + Copy>(start: State<T>) {
   require start.is_sound(), start.is_settled()
 
   claim identical(start.advanced(0), start)
-
-  prove identical(start.moved(0), start)
 }
 
 proof fn expiring_early_changes_nothing<T: Owned + Copy>(
@@ -162,7 +159,6 @@ proof fn quiet_fields_add_up<T: Owned + Copy>(
     expiring_early_changes_nothing(now, so_far, end - 2)
     settling_can_wait(now.moved(so_far), step)
     moves_add_up(now, so_far, step)
-    prove so_far + step == step * (end - field)
   }
 }
 
@@ -201,7 +197,6 @@ proof fn stretches_join_up<T: Owned + Copy>(
   spec later = now.advanced(after)
   claim later.has_passed(start, first, end, step)
 
-  prove before >= 0 and after >= 0 and before + after == step * (end - first)
   advancing_is_sound(now, after)
   advancing_keeps_trips(now, after)
   settling_keeps_the_lane(now.moved(after))
