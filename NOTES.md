@@ -22,10 +22,7 @@ None.
 - A message added to an idle lane starts at the edge, and has moved by one field's distance in the next field.
 - A message that repeats rejoins the line as it enters, so a short one can be on the screen several times, and a new one waits for a round of the others. Withdrawing it lets every visible copy finish.
 - When a waiting message is withdrawn, those behind it close up. Withdrawing one that's gone does nothing.
-- If sending next, a withdrawal or a deadline changes who is first in line, the new first starts from the edge, or the gap behind the last to enter if that's further back.
 - Sending next the message that's already first doesn't move it, but keeps it ahead of any that are sent next later.
-- A corrected message that's first in line keeps its position, and moves back only as far as keeps its new ink from being past the edge.
-- An edit of a message that isn't in line is refused for that, even if its strip doesn't fit either.
 - If `add` is given a number of trips, that decides, whatever `repeats` says.
 - A deadline may be any Int, and a negative one has already gone by. A strip that doesn't fit is refused even if its deadline has gone by.
 - The gap is at least 1 pixel, and 32 by default. It's measured between strips, so in a roll the lines of two messages are two rows further apart than that.
