@@ -1,7 +1,7 @@
 # Notes
 
 ## Open questions
-None.
+**Should clearing a lane also cut off what's on the screen?** The ticket for clearing says that the lane's messages are then gone, and that the next has nothing to wait for. But it also calls that withdrawing them, and SPEC.md and rules 3, 6 and 11 let a visible message finish its trip with nothing running into it. None of its cases clears a lane while a message is visible. So those rules stand: a visible copy finishes, and a message that's added meanwhile stays the gap behind it. Cutting it off would take an exception to SPEC.md and to rules 3 and 11.
 
 ## Rules that must always hold
 1. Drawing a field never changes the other field's rows.
@@ -11,17 +11,20 @@ None.
 5. A thin stroke is as bright in one field as in the other, unless the lane's edge cuts it.
 6. Messages slide in from the edge, in order, and never run into each other.
 7. A reused strip looks just like a freshly prepared one.
-8. A waiting message gets on the air in its turn, unless it's withdrawn, its deadline goes by or its lane is held still. Only sending next and correcting may put that turn off.
+8. A waiting message gets on the air in its turn, unless it's withdrawn, its deadline goes by, or its lane is cleared or held still. Only sending next and correcting may put that turn off.
 9. No font, text, lane or speed can make drawing panic, and no speed or skip can make it hang.
 10. No trip starts in words that have been replaced, after its message's deadline, or beyond its number of trips.
 11. No edit or deadline moves, changes or removes a copy that's on the screen.
 12. Skipping fields leaves every message just as drawing them would.
+13. A message that was cleared never starts another trip.
+14. Clearing one lane changes nothing in another.
 
 ## Other rules
 - A message becomes visible when its first ink has passed the lane's edge, in a field that was drawn or skipped. Leading spaces and blank lines don't count. That first ink may be too faint to see, or fall in the other field's rows.
 - A message added to an idle lane starts at the edge, and has moved by one field's distance in the next field.
 - A message that repeats rejoins the line as it enters, so a short one can be on the screen several times, and a new one waits for a round of the others. Withdrawing it lets every visible copy finish.
 - When a waiting message is withdrawn, those behind it close up. Withdrawing one that's gone does nothing.
+- The first message added after a clear starts from the edge if the lane shows nothing by then, however wide the gap. That holds even if the line was already empty when it was cleared.
 - Sending next the message that's already first doesn't move it, but keeps it ahead of any that are sent next later.
 - If `add` is given a number of trips, that decides, whatever `repeats` says.
 - A deadline may be any Int, and a negative one has already gone by. A strip that doesn't fit is refused even if its deadline has gone by.
