@@ -63,6 +63,8 @@ pub type Belt<T: Owned + Copy> {
   // No message in line has an earlier deadline, so most fields needn't look through the line. The
   // one that had this deadline may have left.
   earliest_deadline: Int = no_deadline,
+  // It has been cleared, and no message has been added since.
+  pub readonly is_cleared: Bool = false,
 } where length > 0 and gap > 0
   claim @state().is_sound() and @state().is_settled()
   claim @state().has_no_deadline_before(@earliest_deadline)
@@ -81,6 +83,11 @@ pub fn Belt.add(edit self, take message: Message<T>) {
   claim every id: Int {
     @is_waiting(id) == ((old self).is_waiting(id) or id == (old message).id)
   }
+
+  // A fresh start keeps no gap behind a message that has left. That's decided here, since the last
+  // trip may have ended after the belt was cleared.
+  if @is_cleared and @trips.is_empty() { @next_position = 0 }
+  @is_cleared = false
 
   proof joining_delays_nobody(@waiting.items(), message, @gap)
   @earliest_deadline = min(@earliest_deadline, message.deadline)
@@ -296,6 +303,12 @@ pub fn Belt.withdraw(edit self, id: Int) {
 
   proof leaving_is_sound(@state(), message => message.id == id)
   @remove_where(message => message.id == id)
+}
+
+// Withdraws every message. Trips that have started carry on.
+pub fn Belt.clear(edit self) {
+  @remove_where(_ => true)
+  @is_cleared = true
 }
 
 // Withdraws the messages whose deadline is this field.

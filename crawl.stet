@@ -257,6 +257,15 @@ pub fn Screen.withdraw(edit self, message: MessageId) {
   @lane(message.lane).withdraw(message.serial)
 }
 
+// Withdraws all of a lane's messages, and returns those that were in line, as `order` would. Copies
+// that are on the screen finish their trips. The next message to be added starts from the edge,
+// unless it has to stay the gap behind one of those.
+pub fn Screen.clear(edit self, of: LaneId) -> List<InLine> {
+  cleared = @order(of)
+  @lane(of.index).clear()
+  cleared
+}
+
 // Moves a message ahead of all the others in line, except those that were sent next before it and
 // haven't started that trip. It lasts for one trip, and sending it again meanwhile changes nothing.
 pub fn Screen.send_next(edit self, message: MessageId) fails NotInLine {

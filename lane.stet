@@ -97,6 +97,8 @@ internal fn Lane.position(self, id: Int) -> Distance? {
 
 internal fn Lane.withdraw(edit self, id: Int) { @belt.withdraw(id) }
 
+internal fn Lane.clear(edit self) { @belt.clear() }
+
 internal fn Lane.send_next(edit self, id: Int) fails NotInLine { @belt.send_next(id) }
 
 internal fn Lane.advance(edit self, first: Size, fields: u32) {

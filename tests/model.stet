@@ -77,6 +77,8 @@ type Lane {
   // The ids that have been sent next, and haven't started that trip.
   sent_next: List<Int> = [],
   trips: List<(Message, Int)> = [],
+  // Nothing has joined the line since the lane was cleared.
+  is_fresh: Bool = false,
 }
 
 fn Lane.along(self, x: Int, y: Int) -> Int {
@@ -179,9 +181,20 @@ pub fn Model.add(edit self, to: Int, take message: Message) -> Bool {
   edit lane = @lanes[to]
   if not lane.fits(message.picture) { return false }
 
+  if message.deadline is some(field) and field < @fields { return true }
+
+  // In a lane that was cleared, there's nothing to wait for but what can still be seen.
+  if lane.is_fresh {
+    lane.next_start = lane.odometer
+    for (ahead, position) in lane.visible() {
+      room = (lane.length(ahead) + lane.gap) * lane.unit
+      lane.next_start = max(lane.next_start, lane.odometer - position + room)
+    }
+  }
+
   if lane.line.is_empty() { lane.next_start = max(lane.next_start, lane.odometer) }
   lane.line.push(message)
-  @withdraw_stale()
+  lane.is_fresh = false
   true
 }
 
@@ -196,6 +209,14 @@ pub fn Model.withdraw(edit self, id: Int) {
     if lane.line.first()?.id == id { lane.next_start = max(lane.next_start, lane.odometer) }
     lane.line.retain(message => message.id != id)
   }
+}
+
+// Returns the order as it was.
+pub fn Model.clear(edit self, of: Int) -> List<(Int, Int?)> {
+  order = @order(of)
+  for (id, _) in order { @withdraw(id) }
+  @lanes[of].is_fresh = true
+  order
 }
 
 // Returns false if the message isn't in line.

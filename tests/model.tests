@@ -10,11 +10,12 @@ const green = Color { red: 0, green: 255, blue: 0 }
 type Few = Int where 0 <= it < 6
 type Slow = Int where 0 <= it <= 9000
 
-// The first number of an `add`, an `add_limited` or a `set_speed` picks the lane.
+// The first number of an `add`, an `add_limited`, a `clear` or a `set_speed` picks the lane.
 type Step =
   | add(Few, Few, Align, Color, Bool)
   | add_limited(Few, Few, Bool, Few?, Few?)
   | withdraw(Few)
+  | clear(Few)
   | send_next(Few)
   | correct(Few, Few, Align, Color)
   | set_speed(Few, Bool, Slow)
@@ -34,6 +35,7 @@ fn take_step(edit show: Twins, step: Step, texts: [Text]) {
       show.add(lane % show.lanes.size, texts[pick], :left, green, repeats, trips, deadline)
     }
     :withdraw(id) => if id < show.messages.size { show.withdraw(id) }
+    :clear(lane) => show.clear(lane % show.lanes.size)
     :send_next(id) => if id < show.messages.size { show.send_next(id) }
     :correct(id, pick, align, color) => {
       if id < show.messages.size { show.correct(id, texts[pick], align, color) }
@@ -94,6 +96,24 @@ test "a long run of edits agrees with the model" (motion: Motion, seed: u64) {
   }
 }
 
+// Only a gap that's longer than its lane can outlast the message ahead of it.
+test "a lane that's often cleared agrees with the model" (motion: Motion, gap: Few, seed: u64) {
+  set_time_limit(120s)
+
+  var show = Twins.new(Format { width: 9, height: 9, rate }, 1, digits()), rng = random.new(seed)
+  show.add_lane(motion, Area { left: 1, top: 2, width: 5, height: 5 }, :per_field(1.7), 4 * gap + 1)
+  for _ in 0..60 {
+    (text, now) = (numbers[rng.below(numbers.size)], show.screen.fields_elapsed)
+    match rng.below(8) {
+      0 | 1 => show.clear(0)
+      2 => show.add(0, text, :left, green, true)
+      3 => show.add(0, text, :left, green, false, deadline: now + rng.below(6) - 2)
+      4 | 5 => show.skip_fields(rng.below(8))
+      else => show.draw_field()
+    }
+  }
+}
+
 // "o" has a hole, "f" and "j" hang over their neighbors, and "_" is one row high.
 const words: List<Text> = ["o", " jo", "off_", "f\nojo", "\n_ j", "of_jo foo_off jo_"]
 
@@ -145,6 +165,7 @@ test "each call reaches the lane that it names, and no other" {
     Step.set_speed(lane, true, 4125),
     :add(lane, 3, :right, faint, false),
     :withdraw(lane),
+    :clear(lane),
   ] {
     take_step(edit show, step, words)
     take_step(edit show, :draw(2), words)

@@ -63,6 +63,13 @@ pub fn Twins.withdraw(edit self, message: Int) {
   @compare_messages()
 }
 
+pub fn Twins.clear(edit self, lane: Int) {
+  cleared = @screen.clear(@lanes[lane])
+  expected = @plain.clear(lane)
+  @check(cleared == @entries(expected), "what was cleared from lane {lane}")
+  @compare_messages()
+}
+
 pub fn Twins.send_next(edit self, message: Int) {
   var is_accepted = true
   @screen.send_next(@messages[message]) catch _ { is_accepted = false }
@@ -134,13 +141,16 @@ fn Twins.compare_messages(self) {
   }
 
   for index, lane in @lanes {
-    order = @plain.order(index).map(((id, left)) => InLine {
-      message: @messages[id],
-      trips_left: left.map(count => TripCount(count)),
-    })
-
-    @check(@screen.order(lane) == order, "the order of lane {index}")
+    @check(@screen.order(lane) == @entries(@plain.order(index)), "the order of lane {index}")
   }
+}
+
+// Returns an order from the model as the screen would give it.
+fn Twins.entries(self, order: [(Int, Int?)]) -> List<InLine> {
+  order.map(((id, left)) => InLine {
+    message: @messages[id],
+    trips_left: left.map(count => TripCount(count)),
+  })
 }
 
 fn Twins.check(self, agree: Bool, what: Str) {
