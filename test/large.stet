@@ -1,6 +1,6 @@
 // Runs the largest inputs through a built program.
 
-import crawl { Area, Pixel, Screen }
+import crawl { Area, InLine, Pixel, Screen }
 import ../demo/letters
 
 const format = crawl.hd_1080i59_94
@@ -12,6 +12,7 @@ fn main() {
   edit_long_line()
   run_out_of_trips()
   miss_deadlines()
+  clear_long_line()
   use_longest_sides()
 }
 
@@ -107,6 +108,21 @@ fn miss_deadlines() {
     draws_ink(edit screen) and screen.order(ticker).is_empty(),
     "the last one has left the line",
   )
+}
+
+fn clear_long_line() {
+  var screen = Screen.new(format), font = letters.block_font(5)
+  ticker = screen.add_lane(:crawl, Area { ..whole, width: 100 }, :per_field(10), gap: 10)
+  ids = List.filled_by(100_000, n => {
+    screen.add(ticker, font.prepare("A"), repeats: true, deadline: 1000 * (n + 1))
+  })
+
+  start = Clock.monotonic()
+  cleared = screen.clear(ticker)
+  screen.skip_fields(4_294_967_295)
+  check(Clock.monotonic() - start < 500ms, "clearing and the longest skip are quick")
+  check(cleared == ids.map(id => InLine { message: id, trips_left: none }), "all are returned")
+  check(ids.all(id => screen.status(id) == :gone) and not draws_ink(edit screen), "all are gone")
 }
 
 fn use_longest_sides() {
