@@ -68,6 +68,7 @@ pub type Belt<T: Owned + Copy> {
 } where length > 0 and gap > 0
   claim @state().is_sound() and @state().is_settled()
   claim @state().has_no_deadline_before(@earliest_deadline)
+  claim if @is_cleared { @waiting.size == 0 }
 
 pub fn Belt.new(length: Length, gap: Length) -> Belt<T> {
   require length > 0, gap > 0
@@ -79,7 +80,7 @@ pub fn Belt.add(edit self, take message: Message<T>) {
   proved require not @holds(message.id) and not message.is_sent_next
 
   claim identical(@trips, old @trips)
-  claim @state().has_one_more((old self).state()) and identical(@waiting.last(), some(old message))
+  claim @has_added(old self) and identical(@waiting.last(), some(old message))
   claim every id: Int {
     @is_waiting(id) == ((old self).is_waiting(id) or id == (old message).id)
   }
@@ -307,6 +308,8 @@ pub fn Belt.withdraw(edit self, id: Int) {
 
 // Withdraws every message. Trips that have started carry on.
 pub fn Belt.clear(edit self) {
+  claim @has_cleared(old self)
+
   @remove_where(_ => true)
   @is_cleared = true
 }
@@ -393,6 +396,25 @@ pub proof fn waits_its_turn<T: Owned + Copy>(belt: Belt<T>, turn: Size) {
 // It has no messages, and the next one starts from the edge.
 pub spec fn Belt.is_idle(self) -> Bool {
   @trips.size == 0 and @waiting.size == 0 and @next_position == 0
+}
+
+// One message has joined the back of the line. If it's the first since a clear, and nothing is
+// visible, it's at the edge.
+pub spec fn Belt.has_added(self, before: Belt<T>) -> Bool {
+  not @is_cleared
+    and if before.is_cleared and before.trips.size == 0 {
+      @waiting.size == 1 and @next_position == 0
+    } else {
+      @state().has_one_more(before.state())
+    }
+}
+
+// It's as if every message had been withdrawn.
+pub spec fn Belt.has_cleared(self, before: Belt<T>) -> Bool {
+  @is_cleared
+    and @waiting.size == 0
+    and identical(@trips, before.trips)
+    and @next_position == min(before.next_position, 0)
 }
 
 pub spec fn Belt.is_visible(self, id: Int) -> Bool { @state().is_visible(id) }

@@ -300,7 +300,7 @@ pub spec fn State.leads_to(self, trip: Trip<T>, distance: Int) -> Bool {
     or @has_under_way(trip, distance)
 }
 
-spec fn State.has_under_way(self, trip: Trip<T>, distance: Int) -> Bool {
+pub spec fn State.has_under_way(self, trip: Trip<T>, distance: Int) -> Bool {
   any earlier in @trips {
     identical(trip.message, earlier.message) and trip.travelled == earlier.travelled + distance
   }

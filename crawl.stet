@@ -99,6 +99,18 @@ pub type Screen {
       if (old self).is_gone(message) { @is_gone(message) }
     }
   }
+  // One that has left the line, as all do in a clear, never rejoins it or starts another trip.
+  claim every pub method {
+    every message: MessageId {
+      if (old self).has_left_line(message) {
+        @has_left_line(message) and @has_no_new_trip(old self, message)
+      }
+    }
+  }
+  // A lane that's been cleared stays ready for a fresh start, until a message is added.
+  claim every pub method except [add, clear] {
+    every i, earlier in old @lanes { @lanes.get(i)?.belt.is_cleared == earlier.belt.is_cleared }
+  }
   // A lane keeps its direction, its area and its gap, and only `set_speed` changes its speed.
   claim every pub method {
     @format == old @format
@@ -184,7 +196,7 @@ pub fn Screen.add(
   } else {
     result.lane == to.index
       and @changes_only(to.index, old self)
-      and @lanes[to.index].belt.state().has_one_more((old @lanes)[to.index].belt.state())
+      and @lanes[to.index].belt.has_added((old @lanes)[to.index].belt)
       and @lanes[to.index].belt.waiting.last() is some(added)
       and added.id == result.serial
       and added.trips_left == if trips is none and not repeats { 1 } else { trips }
@@ -261,6 +273,16 @@ pub fn Screen.withdraw(edit self, message: MessageId) {
 // that are on the screen finish their trips. The next message to be added starts from the edge,
 // unless it has to stay the gap behind one of those.
 pub fn Screen.clear(edit self, of: LaneId) -> List<InLine> {
+  claim result == (old self).order(of) and @order(of).size == 0
+  claim @changes_only(of.index, old self)
+  claim @lanes.get(of.index) is some(its) and its.belt.has_cleared((old @lanes)[of.index].belt)
+  claim every message: MessageId {
+    if message.lane == of.index and message.serial < @messages_added {
+      @has_left_line(message)
+        and (@is_gone(message) or (old @lanes)[of.index].belt.is_visible(message.serial))
+    }
+  }
+
   cleared = @order(of)
   @lane(of.index).clear()
   cleared
@@ -389,6 +411,21 @@ spec fn Screen.is_in_line(self, message: MessageId) -> Bool {
   @lanes.get(message.lane) is some(its) and its.belt.state().is_waiting(message.serial)
 }
 
+// The message was added once, and has no trip still to start.
+spec fn Screen.has_left_line(self, message: MessageId) -> Bool {
+  message.lane < @lanes.size and message.serial < @messages_added and not @is_in_line(message)
+}
+
+// Each of the message's copies was on the screen before, and has only moved on at its lane's speed.
+spec fn Screen.has_no_new_trip(self, before: Screen, message: MessageId) -> Bool {
+  its = @lanes.get(message.lane) else return false
+  was = before.lanes.get(message.lane) else return false
+  distance = was.rate.ticks_per_field(was.speed) * (@fields_elapsed - before.fields_elapsed)
+  every trip in its.belt.trips {
+    trip.message.id != message.serial or was.belt.state().has_under_way(trip, distance)
+  }
+}
+
 spec fn Screen.has_same_trips(self, before: Screen) -> Bool {
   @lanes.size >= before.lanes.size
     and every i, earlier in before.lanes { identical(@lanes[i].belt.trips, earlier.belt.trips) }
@@ -434,7 +471,10 @@ internal spec fn MessageId.has_serial(self, serial: Int) -> Bool { @serial == se
 internal spec fn Screen.has_same_messages(self, other: Screen) -> Bool {
   @fields_elapsed == other.fields_elapsed
     and @lanes.size == other.lanes.size
-    and every i, its in @lanes { identical(its.belt.state(), other.lanes[i].belt.state()) }
+    and every i, its in @lanes {
+      identical(its.belt.state(), other.lanes[i].belt.state())
+        and its.belt.is_cleared == other.lanes[i].belt.is_cleared
+    }
 }
 
 internal spec fn Screen.is_after_fields(self, start: Screen, fields: Int) -> Bool {
@@ -444,6 +484,8 @@ internal spec fn Screen.is_after_fields(self, start: Screen, fields: Int) -> Boo
     and every i, earlier in start.lanes {
       step = earlier.rate.ticks_per_field(earlier.speed)
       expected = earlier.belt.state().after_fields(start.fields_elapsed, @fields_elapsed, step)
-      @lanes[i].speed == earlier.speed and identical(@lanes[i].belt.state(), expected)
+      @lanes[i].speed == earlier.speed
+        and @lanes[i].belt.is_cleared == earlier.belt.is_cleared
+        and identical(@lanes[i].belt.state(), expected)
     }
 }
