@@ -1,0 +1,43 @@
+// Makes whole frames as README.md shows, and plays them as a television would.
+
+import crawl { Area, Font, Format, Glyph, Pixel, Screen }
+
+// A crawl as wide as the screen, at 4 pixels a field, with a dot that's about to enter.
+fn screen_with_dot(format: Format) -> Screen {
+  dot = Glyph { width: 1, height: 1, coverage: [255], advance: 1 }
+  var screen = Screen.new(format), font = Font.new(1, Map.of_pairs([('.', dot)]))
+  band = Area { left: 0, top: 0, width: format.width, height: 3 }
+  _ = screen.add(screen.add_lane(:crawl, band, :per_field(4)), font.prepare("."))
+  screen
+}
+
+// Makes a frame, and returns the dot's column in each of its fields, in the order they're played.
+fn play_frame(edit screen: Screen) -> List<Int> {
+  format = screen.format
+  var frame = List.filled(format.width * format.height, Pixel(0))
+  for _ in 0..2 {
+    parity = screen.draw_field()
+    screen.field(parity).mix_over(edit frame)
+  }
+
+  rows: List<Int> = if format.first_field is :top { [0, 1] } else { [1, 0] }
+  rows.map(y => {
+    row = frame[y * format.width..(y + 1) * format.width]
+    row.find_where(pixel => pixel != 0) else panic("the dot is in both fields")
+  })
+}
+
+test "frames move evenly after a skip, odd or even" {
+  (skipped, start, elapsed) = each((3, 1900, 10), (2, 1908, 8))
+  var screen = screen_with_dot(crawl.hd_1080i50), columns = List<Int>()
+  screen.skip_fields(u32(skipped))
+  for _ in 0..3 { columns.append(play_frame(edit screen)) }
+  expect columns == List.filled_by(6, field => start - 4 * field)
+  expect screen.fields_elapsed == elapsed
+}
+
+test "a format that plays its bottom field first has the earlier instant there" {
+  var screen = screen_with_dot(crawl.sd_480i59_94)
+  screen.skip_fields(1)
+  expect play_frame(edit screen) == [708, 704] and screen.fields_elapsed == 4
+}
