@@ -2,7 +2,8 @@
 // screen.
 //
 // Make a Font from your glyphs, and a Screen with a lane for each crawl or roll. Add the font's
-// strips to the lanes, and call `draw_field` once for each field that goes on the air.
+// strips to the lanes, and call `draw_frame` for each frame that goes on the air, or `draw_field`
+// for each field.
 
 pub module
 
@@ -121,10 +122,12 @@ pub type Screen {
     every i, earlier in old @lanes { @lanes.get(i)?.speed == earlier.speed }
   }
   // No other call changes whose turn it is, or a field that's waiting to be mixed.
-  claim every pub method except [draw_field, skip_fields] { @fields_elapsed == old @fields_elapsed }
+  claim every pub method except [draw_field, draw_frame, skip_fields] {
+    @fields_elapsed == old @fields_elapsed
+  }
   // Nor does one move, change or remove a copy that's on the screen.
-  claim every pub method except [draw_field, skip_fields] { @has_same_trips(old self) }
-  claim every pub method except [draw_field] {
+  claim every pub method except [draw_field, draw_frame, skip_fields] { @has_same_trips(old self) }
+  claim every pub method except [draw_field, draw_frame] {
     identical(@top, old @top) and identical(@bottom, old @bottom)
   }
 
@@ -387,6 +390,21 @@ pub fn Screen.draw_field(edit self) -> Parity {
   parity
 }
 
+// Draws the two fields of a frame, and lays them over that frame of video.
+pub fn Screen.draw_frame(edit self, edit frame: [Pixel]) {
+  require frame.size == @format.width * @format.height
+
+  claim never panics except [ran_out_of_fields]
+  claim terminates
+  claim @holds_a_frame(old self) and @fields_elapsed == (old @fields_elapsed).round_up(2) + 2
+  claim @top.is_mixed_over(old frame, frame) and @bottom.is_mixed_over(old frame, frame)
+
+  first_drawn = @draw_field()
+  @field(first_drawn).mix_over(edit frame)
+  second_drawn = @draw_field()
+  @field(second_drawn).mix_over(edit frame)
+}
+
 // Returns the top or the bottom field, as it was last drawn.
 pub fn Screen.field(self, parity: Parity) -> read Field {
   claim result.parity == parity
@@ -442,6 +460,16 @@ spec fn Screen.has_moved(self, before: Screen, fields: Int) -> Bool {
     and every i, earlier in before.lanes {
       @lanes[i].has_moved(earlier, before.fields_elapsed, fields)
     }
+}
+
+// The field that's played second shows the screen as it is now, and the one that's played first
+// shows it a field earlier.
+spec fn Screen.holds_a_frame(self, before: Screen) -> Bool {
+  (first, second) = if @format.first_field is :top { (@top, @bottom) } else { (@bottom, @top) }
+  fields = @fields_elapsed - before.fields_elapsed
+  shows(second, @lanes) and @is_after_fields(before, fields) and any earlier: Screen {
+    shows(first, earlier.lanes) and earlier.is_after_fields(before, fields - 1)
+  }
 }
 
 // Each pixel is what the lanes' visible messages make of a clear one, with later lanes on top.

@@ -57,7 +57,7 @@ pub fn Field.mix_over(self, edit frame: [Pixel]) {
     if at / @width % 2 != @parity.first_row { frame[at] == (old frame)[at] }
   }
 
-  claim every row in 0..@painted.size { @is_mixed(row, old frame, frame) }
+  claim @is_mixed_over(old frame, frame)
 
   for row, span in @painted {
     invariant every done in 0..row { @is_mixed(done, old frame, frame) }
@@ -186,6 +186,11 @@ internal spec fn Placement.pixel(
   near = strip.ink(x - @left, y - @top)
   far = strip.ink(x - @left + @motion.right, y - @top + @motion.down)
   pixels.painted(near, far, @phase, color, under)
+}
+
+// Each of the field's rows has been laid over its own row of the frame.
+internal spec fn Field.is_mixed_over(self, before: [Pixel], after: [Pixel]) -> Bool {
+  every row in 0..@painted.size { @is_mixed(row, before, after) }
 }
 
 spec fn Field.is_mixed(self, row: Int, before: [Pixel], after: [Pixel]) -> Bool {

@@ -46,11 +46,7 @@ fn main() {
     }
 
     var frame = copy video
-    for _ in 0..2 {
-      parity = screen.draw_field()
-      screen.field(parity).mix_over(edit frame)
-    }
-
+    screen.draw_frame(edit frame)
     io.write_stdout(encode_frame(frame))
   }
 }

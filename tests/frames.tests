@@ -1,6 +1,6 @@
 // Makes whole frames as README.md shows, and plays them as a television would.
 
-import crawl { Area, Font, Format, Glyph, Pixel, Screen }
+import crawl { Area, Font, Format, Glyph, Parity, Pixel, Screen }
 
 // A crawl as wide as the screen, at 4 pixels a field, with a dot that's about to enter.
 fn screen_with_dot(format: Format) -> Screen {
@@ -15,10 +15,7 @@ fn screen_with_dot(format: Format) -> Screen {
 fn play_frame(edit screen: Screen) -> List<Int> {
   format = screen.format
   var frame = List.filled(format.width * format.height, Pixel(0))
-  for _ in 0..2 {
-    parity = screen.draw_field()
-    screen.field(parity).mix_over(edit frame)
-  }
+  screen.draw_frame(edit frame)
 
   rows: List<Int> = if format.first_field is :top { [0, 1] } else { [1, 0] }
   rows.map(y => {
@@ -40,4 +37,22 @@ test "a format that plays its bottom field first has the earlier instant there" 
   var screen = screen_with_dot(crawl.sd_480i59_94)
   screen.skip_fields(1)
   expect play_frame(edit screen) == [708, 704] and screen.fields_elapsed == 4
+}
+
+type Few = Int where 0 <= it < 6
+
+// How many fields are skipped before a frame, and how many are then drawn by themselves.
+type Pauses = List<(Few, Few)> where it.size <= 12
+
+test "each field is played at its own instant" (first_field: Parity, pauses: Pauses) {
+  var screen = screen_with_dot(Format { ..crawl.sd_576i50, height: 4, first_field })
+  for (skipped, drawn) in pauses {
+    screen.skip_fields(u32(skipped))
+    for _ in 0..drawn { _ = screen.draw_field() }
+
+    // A television plays fields 0 and 1 in one frame, 2 and 3 in the next, and so on.
+    played = screen.fields_elapsed.round_up(2)
+    expect play_frame(edit screen) == [720 - 4 * (played + 1), 720 - 4 * (played + 2)]
+    expect screen.fields_elapsed == played + 2
+  }
 }
