@@ -18,6 +18,7 @@
 12. Skipping fields leaves every message just as drawing them would.
 13. A message that was cleared never starts another trip.
 14. Clearing one lane changes nothing in another.
+15. In a frame that's made as README.md shows, the field that's played first is the earlier one.
 
 ## Other rules
 - A message becomes visible when its first ink has passed the lane's edge, in a field that was drawn or skipped. Leading spaces and blank lines don't count. That first ink may be too faint to see, or fall in the other field's rows.

@@ -10,6 +10,8 @@ pub module
 // A panic takes the graphics off the air, so each index and sum in the package has to be proved.
 must only panic explicitly
 
+part proofs/frames
+
 import ./belt
 import ./field
 import ./font
@@ -390,7 +392,8 @@ pub fn Screen.draw_field(edit self) -> Parity {
   parity
 }
 
-// Draws the two fields of a frame, and lays them over that frame of video.
+// Draws the two fields of a frame, and lays them over that frame of video. If the next field is the
+// second of its frame, as it can be after a skip, that one goes by undrawn first.
 pub fn Screen.draw_frame(edit self, edit frame: [Pixel]) {
   require frame.size == @format.width * @format.height
 
@@ -399,10 +402,19 @@ pub fn Screen.draw_frame(edit self, edit frame: [Pixel]) {
   claim @holds_a_frame(old self) and @fields_elapsed == (old @fields_elapsed).round_up(2) + 2
   claim @top.is_mixed_over(old frame, frame) and @bottom.is_mixed_over(old frame, frame)
 
-  first_drawn = @draw_field()
-  @field(first_drawn).mix_over(edit frame)
-  second_drawn = @draw_field()
-  @field(second_drawn).mix_over(edit frame)
+  if @next_parity() != @format.first_field { @skip_fields(1) }
+  prove @follows_on(old self)
+
+  spec at_start = self
+  first = @draw_field()
+  proof follows_a_field_later(old self, at_start, self)
+  @field(first).mix_over(edit frame)
+
+  spec (halfway, half_mixed) = (self, frame)
+  second = @draw_field()
+  proof follows_a_field_later(old self, halfway, self)
+  @field(second).mix_over(edit frame)
+  proof field.mixing_keeps_both(@field(first), @field(second), old frame, half_mixed, frame)
 }
 
 // Returns the top or the bottom field, as it was last drawn.

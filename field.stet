@@ -53,11 +53,7 @@ pub fn Field.mix_over(self, edit frame: [Pixel]) {
   require frame.size == @width * @frame_height
 
   claim never panics
-  claim every at in 0..frame.size {
-    if at / @width % 2 != @parity.first_row { frame[at] == (old frame)[at] }
-  }
-
-  claim @is_mixed_over(old frame, frame)
+  claim @spares_other_rows(old frame, frame) and @is_mixed_over(old frame, frame)
 
   for row, span in @painted {
     invariant every done in 0..row { @is_mixed(done, old frame, frame) }
@@ -162,6 +158,32 @@ fn Field.paint_row(
   @painted[row] = @painted[row].hull(reach)
 }
 
+// Mixing two fields in turn lays each of them over the video itself.
+internal proof fn mixing_keeps_both(
+  first: Field,
+  second: Field,
+  video: [Pixel],
+  half: [Pixel],
+  whole: [Pixel],
+) {
+  spec width = first.width
+
+  require first.parity != second.parity, video.size == width * first.frame_height
+  require second.width == width, second.frame_height == first.frame_height
+  require first.spares_other_rows(video, half), first.is_mixed_over(video, half)
+  require second.spares_other_rows(half, whole), second.is_mixed_over(half, whole)
+
+  claim first.is_mixed_over(video, whole) and second.is_mixed_over(video, whole)
+
+  prove every row in 0..first.row_count() {
+    row_of(whole, first.frame_row(row), width) == row_of(half, first.frame_row(row), width)
+  }
+
+  prove every row in 0..second.row_count() {
+    row_of(video, second.frame_row(row), width) == row_of(half, second.frame_row(row), width)
+  }
+}
+
 // The claims are written in these terms.
 
 internal spec fn Field.row_count(self) -> Int { @painted.size }
@@ -186,6 +208,12 @@ internal spec fn Placement.pixel(
   near = strip.ink(x - @left, y - @top)
   far = strip.ink(x - @left + @motion.right, y - @top + @motion.down)
   pixels.painted(near, far, @phase, color, under)
+}
+
+spec fn Field.spares_other_rows(self, before: [Pixel], after: [Pixel]) -> Bool {
+  after.size == before.size and every at in 0..after.size {
+    if at / @width % 2 != @parity.first_row { after[at] == before[at] }
+  }
 }
 
 // Each of the field's rows has been laid over its own row of the frame.
