@@ -46,3 +46,27 @@ test "messages that are booked again keep their trips, deadlines, words and colo
   undisturbed.screen.skip_fields(30)
   expect moving.band() == undisturbed.band()
 }
+
+type Few = Int where 1 <= it <= 5
+
+// A message's number of dashes, its color, whether it repeats, its trips and its deadline.
+type Messages = List<(Few, Color, Bool, Few?, u8?)> where it.size <= 6
+
+test "booking any line again gives the same line" (messages: Messages, fields: u8, later: u8) {
+  var ticker = Ticker.new()
+  for (dashes, color, repeats, trips, last_field) in messages {
+    booking = Booking { words: "-".repeat(dashes), color, deadline: last_field.map(at => Int(at)) }
+    ticker.add(booking, repeats, trips.map(count => TripCount(count)))
+  }
+
+  ticker.screen.skip_fields(fields)
+  ticker.screen.set_speed(ticker.lane, :per_field(0))
+  var undisturbed = copy ticker
+  ticker.book_again()
+  expect ticker.order() == undisturbed.order()
+
+  // The same deadlines go by.
+  ticker.screen.skip_fields(later)
+  undisturbed.screen.skip_fields(later)
+  expect ticker.clear() == undisturbed.clear()
+}
