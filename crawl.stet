@@ -244,7 +244,8 @@ pub fn Screen.position(self, message: MessageId) -> Distance? {
 }
 
 // A message is in line while it has a trip still to start, even if a copy is on the screen.
-// `trips_left` counts those trips, and is none if it has no limit.
+// `trips_left` counts those trips, and is none if it has no limit. To give that to `add`, pass
+// `repeats: true` too, or none will mean one trip.
 pub data InLine { message: MessageId, trips_left: TripCount? }
 
 // Returns a lane's messages that are in line, from first to last.

@@ -9,9 +9,11 @@ type Ticker { screen: Screen, lane: LaneId, font: Font, bookings: Map<MessageId,
 
 // `trips` is none for no limit, as `trips_left` is.
 fn Ticker.book(edit self, take booking: Booking, trips: TripCount?) {
-  strip = @font.prepare(booking.words)
+  Booking { words, color, deadline } = booking
+  strip = @font.prepare(words)
 
-  id = @screen.add(@lane, strip, booking.color, trips: trips, deadline: booking.deadline)
+  // Without `repeats`, none would mean one trip. If `trips` is a number, that still decides.
+  id = @screen.add(@lane, strip, color, repeats: true, trips: trips, deadline: deadline)
   @bookings[id] = booking
 }
 
