@@ -73,6 +73,17 @@ test "text has to fit across its lane, softened edges included" {
   expect screen.add(credits, prepared("--.")) fails DoesNotFit { needed: 7, available: 6 }
 }
 
+test "a roll has to have room for the overhangs of all of a text's lines" {
+  dot = Glyph { width: 1, height: 1, coverage: [200], advance: 10 }
+  glyphs = Map.of_pairs([('j', Glyph { ..dot, left: -3 }), ('f', Glyph { ..dot, left: 12 })])
+  var screen = Screen.new(sd_576i50), typeface = Font.new(1, glyphs)
+  text = typeface.prepare("j\nf", each(Align.all))
+  wide = screen.add_lane(:roll, Area { ..whole, width: 16 }, :per_field(1))
+  narrow = screen.add_lane(:roll, Area { ..whole, width: 15 }, :per_field(1))
+  expect screen.add(wide, text) succeeds
+  expect screen.add(narrow, text) fails DoesNotFit { needed: 16, available: 15 }
+}
+
 fn is_clear(drawn: Field) -> Bool { drawn.pixels.all(pixel => pixel == 0) }
 
 test "a withdrawn message that's visible finishes its trip as if nothing had happened" {

@@ -119,3 +119,48 @@ test "a reused strip is the same as a fresh one" (calls: List<(Pick, Align)>) {
     expect font.prepare(texts[pick], align) == fresh.prepare(texts[pick], align)
   }
 }
+
+// Every glyph has an advance of 10. The others are one pixel, which for "j" and "f" is outside it.
+fn overhanging_font() -> Font {
+  dot = Glyph { width: 1, height: 1, coverage: [200], advance: 10, top: 1 }
+  glyphs = Map.of_pairs([
+    ('n', dot),
+    ('|', dot),
+    ('j', Glyph { ..dot, left: -3 }),
+    ('f', Glyph { ..dot, left: 12 }),
+    (' ', Glyph { width: 0, height: 0, coverage: [], advance: 10 }),
+  ])
+
+  Font.new(3, glyphs)
+}
+
+// Returns a strip's width, and the columns where each of its lines has ink. Lines are 3 rows high.
+fn columns_of(strip: Strip) -> (Int, List<List<Int>>) {
+  lines = List.filled_by(strip.height / 3, line => {
+    row = strip.run(3 * line + 2, Span { start: 0, end: strip.width })
+    List.filled_by(row.size, x => x).filter(x => row[x] > 0)
+  })
+
+  (strip.width, lines)
+}
+
+test "an overhang doesn't move its line against the others" {
+  var font = overhanging_font()
+  align = each(Align.all)
+  expect columns_of(font.prepare("n |\nj |", align)) == (33, [[3, 23], [0, 23]])
+  expect columns_of(font.prepare("| n\n| f", align)) == (33, [[0, 20], [0, 32]])
+}
+
+test "a short line's overhang only widens the strip if it reaches past the long one" {
+  var font = overhanging_font()
+  expect columns_of(font.prepare("nnn\nj", :center)) == (30, [[0, 10, 20], [7]])
+  expect columns_of(font.prepare("nnn\nj", :right)) == (30, [[0, 10, 20], [17]])
+  expect columns_of(font.prepare("nnn\nj", :left)) == (33, [[3, 13, 23], [0]])
+}
+
+test "a strip has room for overhangs on both sides, in one line or in two" {
+  var font = overhanging_font()
+  align = each(Align.all)
+  expect columns_of(font.prepare("j\nf", align)) == (16, [[0], [15]])
+  expect columns_of(font.prepare("jf", align)) == (26, [[0, 25]])
+}
