@@ -164,3 +164,38 @@ test "a strip has room for overhangs on both sides, in one line or in two" {
   expect columns_of(font.prepare("j\nf", align)) == (16, [[0], [15]])
   expect columns_of(font.prepare("jf", align)) == (26, [[0, 25]])
 }
+
+type Overhang = Int where -12 <= it <= 12
+
+// Each line has some spaces, a dot that's some way from its pen, and some more spaces.
+type Lines = List<(Few, Overhang, Few)> where 1 <= it.size <= 6
+
+fn set_dots(lines: [(Few, Overhang, Few)], align: Align) -> (Int, List<List<Int>>) {
+  var glyphs = Map.of_pairs([(' ', Glyph { width: 0, height: 0, coverage: [], advance: 3 })])
+  var text = ""
+  for index, (before, left, after) in lines {
+    dot = Char(u8(65 + index))
+    glyphs[dot] = Glyph {
+      width: 1,
+      height: 1,
+      coverage: [200],
+      advance: 2,
+      left: i16(left),
+      top: 1,
+    }
+
+    text.add("{" ".repeat(before)}{dot}{" ".repeat(after)}\n")
+  }
+
+  var font = Font.new(3, glyphs)
+  columns_of(font.prepare(text, align))
+}
+
+test "no overhang is cut off, or moves one line against another" (lines: Lines, align: Align) {
+  (_, dots) = set_dots(lines, align)
+  (_, pens) = set_dots(lines.map(((before, _, after)) => (before, Overhang(0), after)), align)
+  expect dots.all(line => line.size == 1)
+
+  moves = List.filled_by(lines.size, line => dots[line][0] - lines[line].1 - pens[line][0])
+  expect moves.min() == moves.max()
+}

@@ -13,15 +13,19 @@ pub fn typeset(glyphs: Map<Char, Glyph>, line_height: Int, text: Str, align: Ali
     text.lines().map(line => line.char_list().map(char => glyphs.get(char) else fail NoGlyph {}))
   if lines.is_empty() { lines.push([]) }
 
-  width = lines.map(line => extent(line).1 - extent(line).0).max() else 0
-  height = lines.size * line_height + 2
+  // Lines are aligned by their advances alone. The strip then takes in those and every picture.
+  longest = lines.map(line => pen(line)).max() else 0
+  indents = lines.map(line => (longest - pen(line)) * Int(align) / 2)
+  var edges = List<Int>()
+  for number, line in lines { edges.append(edges_of(line).map(x => indents[number] + x)) }
+  edges.sort()
+
+  (width, height) = (edges[edges.size - 1] - edges[0], lines.size * line_height + 2)
   var ink = List.filled(width * height, 0)
   for number, line in lines {
-    (start, end) = extent(line)
-    indent = (width - (end - start)) * Int(align) / 2 - start
     for index, glyph in line {
       for at, coverage in glyph.coverage {
-        x = indent + pen(line[..index]) + glyph.left + at % glyph.width
+        x = indents[number] - edges[0] + pen(line[..index]) + glyph.left + at % glyph.width
         y = 1 + number * line_height + glyph.top + at / glyph.width
         ink[y * width + x] += coverage
       }
@@ -33,16 +37,16 @@ pub fn typeset(glyphs: Map<Char, Glyph>, line_height: Int, text: Str, align: Ali
 
 fn pen(glyphs: [Glyph]) -> Int { glyphs.sum(glyph => Int(glyph.advance)) }
 
-// Returns the columns where a line starts and ends, from the pen's first position.
-fn extent(line: [Glyph]) -> (Int, Int) {
+// Returns the columns where a line's advances and its pictures start and end, from the pen's first
+// position.
+fn edges_of(line: [Glyph]) -> List<Int> {
   var edges: List<Int> = [0, pen(line)]
   for index, glyph in line {
     left = pen(line[..index]) + glyph.left
     edges.extend([left, left + glyph.width])
   }
 
-  edges.sort()
-  (edges[0], edges[edges.size - 1])
+  edges
 }
 
 fn Picture.sharp(self, x: Int, y: Int) -> Int {
