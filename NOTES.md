@@ -19,6 +19,7 @@
 13. A message that was cleared never starts another trip.
 14. Clearing one lane changes nothing in another.
 15. In a frame that's made as README.md shows, the field that's played first is the earlier one.
+16. Overhanging ink is never cut off, and never moves one line of a text against another.
 
 ## Other rules
 - A message becomes visible when its first ink has passed the lane's edge, in a field that was drawn or skipped. Leading spaces and blank lines don't count. That first ink may be too faint to see, or fall in the other field's rows.
@@ -32,7 +33,7 @@
 - The gap is at least 1 pixel, and 32 by default. It's measured between strips, so in a roll the lines of two messages are two rows further apart than that.
 - A crawl's strip is centered from top to bottom. A roll's sits left, center or right, as its lines do.
 - Lanes may overlap, and the later one is on top. They have no background, and can't be moved or removed.
-- Text is set left to right, a character at a time, with no kerning. Ink may overhang sideways, but a glyph that reaches below its line is refused.
+- Text is set left to right, a character at a time, with no kerning. Ink may overhang sideways, and a glyph's whole picture takes room in the strip even where it's blank. But a glyph that reaches below its line is refused.
 - An empty text is one blank line, and a final line ending adds none. A byte order mark at its start is dropped.
 - A text with more lines than the font's `strip_bytes` has room for is refused as too large, before its glyphs are looked up. For that, a line with no height counts as one row.
 - Softening and mixing work on the 8-bit values as they are, with no gamma conversion, so "as bright" above means the same total of key values.

@@ -112,29 +112,44 @@ fn Typeface.draw(self, text: Str, align: Align) -> Strip fails TextError {
   var lines = text.lines().map(line => @measure(line))
   if lines.is_empty() { lines.push(@measure("")) }
 
-  var width = 0
-  for line in lines { width = max(width, line.width) }
+  var longest: Size = 0
+  for line in lines { longest = max(longest, line.advance) }
 
+  // Lines are aligned by their advances alone. Ink that overhangs only widens the strip.
+  var margin: Size = 0, right = 0
+  for done, line in lines {
+    invariant every each in lines[..done] {
+      indent = align.offset(longest - each.advance)
+      each.overhang <= margin + indent and indent + each.reach <= right
+    }
+
+    indent = align.offset(longest - line.advance)
+    margin = max(margin, line.overhang - indent)
+    right = max(right, indent + line.reach)
+  }
+
+  width = Size.of(margin + right) else fail :too_large
   height = Size.of(i128(lines.size) * @line_height) else fail :too_large
   if strip_bytes(width, height) > @limits.strip_bytes { fail :too_large }
 
   var sketch = Sketch.new(width, height)
   for index, line in lines {
-    start = align.offset(width - line.width) + line.overhang
+    start = margin + align.offset(longest - line.advance)
     @write(edit sketch, line.text, start, index * @line_height)
   }
 
   sketch.soften(align)
 }
 
-// The width covers all of a line's ink, including the overhang that's left of where the pen starts.
-type Line { text: Str, width: Size, overhang: Size }
+// These are measured from where the pen starts. The line's pictures go `overhang` to the left of
+// that, and they and the pen go `reach` to the right.
+type Line { text: Str, advance: Size, overhang: Size, reach: Size }
 
 fn Typeface.measure(self, text: Str) -> Line fails TextError {
   from text
 
   claim if succeeds {
-    result.text == text and @is_inside(text, result.overhang, result.width)
+    result.text == text and @is_inside(text, result.overhang, result.overhang + result.reach)
   }
 
   var pen: Size = 0, left = 0, right = 0
@@ -149,8 +164,8 @@ fn Typeface.measure(self, text: Str) -> Line fails TextError {
     pen = Size.of(pen + glyph.advance) else fail :too_large
   }
 
-  width = Size.of(max(right, pen) - left) else fail :too_large
-  Line { text, width, overhang: -left }
+  reach = Size.of(max(right, pen)) else fail :too_large
+  Line { text, advance: pen, overhang: -left, reach }
 }
 
 fn Typeface.glyph(self, char: Char) -> read Glyph fails TextError {
