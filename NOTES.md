@@ -8,7 +8,7 @@
 2. After any number of fields, a message is exactly where its speed puts it. Nothing drifts.
 3. A withdrawn message that's already visible finishes its trip.
 4. A withdrawn message that's still waiting never appears.
-5. A thin stroke is as bright in one field as in the other, unless the lane's edge cuts it.
+5. A thin stroke that no other lane's ink overlaps and no edge cuts is as bright in one field as in the other, to within rounding.
 6. Messages slide in from the edge, in order, and never run into each other.
 7. A reused strip looks just like a freshly prepared one.
 8. A waiting message gets on the air in its turn, unless it's withdrawn, its deadline goes by, or its lane is cleared or held still. Only sending next and correcting may put that turn off.

@@ -1,6 +1,6 @@
 // Measures the fields as a viewer sees them, with no knowledge of how they're filtered.
 
-import crawl { Area, Field, FieldRate, Font, Format, Glyph, Motion, Screen, Thousandths }
+import crawl { Area, Field, FieldRate, Font, Format, Glyph, Motion, Screen, Strip, Thousandths }
 import ./viewer
 
 const format = Format { width: 40, height: 40, rate: FieldRate { fields: 50 } }
@@ -20,12 +20,17 @@ fn measure(field: Field) -> (Int, F64, F64) {
   (ink, F64(x) / F64(ink), F64(y) / F64(ink))
 }
 
+fn dot() -> Frozen<Strip> {
+  glyph = Glyph { width: 1, height: 1, coverage: [255], advance: 1 }
+  var font = Font.new(1, Map.of_pairs([('.', glyph)]))
+  font.prepare(".")
+}
+
 fn expect_steady_dot(motion: Motion, top: u16, pace: Pace) {
-  dot = Glyph { width: 1, height: 1, coverage: [255], advance: 1 }
-  var font = Font.new(1, Map.of_pairs([('.', dot)])), screen = Screen.new(format)
+  var screen = Screen.new(format)
   area = Area { left: 0, top, width: 40, height: 39 }
   lane = screen.add_lane(motion, area, :per_field(Thousandths.units(pace)))
-  _ = screen.add(lane, font.prepare("."))
+  _ = screen.add(lane, dot())
 
   // Let it get clear of the edge.
   screen.skip_fields(u32(4000 / pace + 1))
@@ -69,4 +74,35 @@ test "any shape is steady for its whole trip" (shape: Shape, motion: Motion, pac
     expect (seen.ink - seen.ink_due).abs() <= 16.0
     expect seen.moment <= 16.0 * 5.0
   }
+}
+
+// README.md's limits give the two cases below, in which a stroke does flicker.
+
+// Draws four fields, and returns the total key of each.
+fn next_keys(edit screen: Screen) -> List<Int> {
+  List.filled_by(4, _ => {
+    parity = screen.draw_field()
+    measure(screen.field(parity)).0
+  })
+}
+
+test "a dot flickers where its drop shadow overlaps it, and not if the two are apart" {
+  (drop, dimmer) = each((2, 240), (3, 256))
+  var screen = Screen.new(format)
+  for top in [drop, 0] {
+    area = Area { left: 0, top: u16(top), width: 40, height: 3 }
+    _ = screen.add(screen.add_lane(:crawl, area, :per_field(1)), dot())
+  }
+
+  expect next_keys(edit screen) == [dimmer, 256, dimmer, 256]
+}
+
+test "a dot flickers while a roll is held with its edge across it, and not once it's clear" {
+  (rows, top, bottom) = each((1, 0, 64), (2, 64, 128), (3, 128, 128))
+  var screen = Screen.new(format)
+  roll = screen.add_lane(:roll, Area { left: 0, top: 0, width: 40, height: 40 }, :per_field(0.5))
+  _ = screen.add(roll, dot())
+  screen.skip_fields(u32(2 * rows))
+  screen.set_speed(roll, :per_field(0))
+  expect next_keys(edit screen) == [top, bottom, top, bottom]
 }
