@@ -1,7 +1,7 @@
 # Notes
 
 ## Open questions
-**Should clearing a lane also cut off what's on the screen?** The ticket for clearing says that the lane's messages are then gone, and that the next has nothing to wait for. But it also calls that withdrawing them, and SPEC.md and rules 3, 6 and 11 let a visible message finish its trip with nothing running into it. None of its cases clears a lane while a message is visible. So those rules stand: a visible copy finishes, and a message that's added meanwhile stays the gap behind it. Cutting it off would take an exception to SPEC.md and to rules 3 and 11.
+None.
 
 ## Rules that must always hold
 1. Drawing a field never changes the other field's rows.
