@@ -1,3 +1,5 @@
+import random
+
 fn message(id: Int, length: Int, lead: Int = 0, trips: Int? = 1) -> Message<Bool> {
   Message { id, length, lead, trips_left: trips.map(count => TripCount(count)), content: true }
 }
@@ -145,6 +147,28 @@ test "one long skip equals passing each field" (shapes: List<Limits>, step: u8, 
   var stepped = belt_of(messages), skipped = belt_of(messages)
   for field in 0..count { stepped.pass_fields(field, 1, step) }
   skipped.pass_fields(0, u32(count), step)
+  expect skipped.trips == stepped.trips and skipped.waiting == stepped.waiting
+  expect skipped.next_position == stepped.next_position
+}
+
+// Generated lists seldom have many deadlines and many rounds in the same skip. These lines do, and
+// now and then a message that's longer than all the rest together.
+test "a skip past many deadlines equals passing each field" (seed: u64) {
+  var rng = random.new(seed)
+  var stepped = Belt<Bool>.new(rng.below(60) + 1, rng.below(3) + 1)
+  for id in 0..rng.below(24) {
+    length = rng.below(if rng.below(8) == 0 { 400 } else { 8 })
+    trips = if rng.below(2) == 0 { rng.below(20) + 1 } else { none }
+    deadline = if rng.below(6) == 0 { no_deadline } else { rng.below(70) }
+    stepped.add(Message { ..message(id, length, rng.below(length + 1), trips), deadline })
+    if rng.below(8) == 0 { stepped.send_next(id) }
+  }
+
+  var skipped = copy stepped
+  (step, pause, end) = (rng.below(1 << rng.below(10)), rng.below(20), 20 + rng.below(60))
+  for field in 0..end { stepped.pass_fields(field, 1, step) }
+  skipped.pass_fields(0, u32(pause), step)
+  skipped.pass_fields(pause, u32(end - pause), step)
   expect skipped.trips == stepped.trips and skipped.waiting == stepped.waiting
   expect skipped.next_position == stepped.next_position
 }

@@ -1,18 +1,22 @@
 // Times skips past 100,000 deadlines in a built program.
 
-import crawl { Area, Font, Glyph, Pace, Screen, Strip }
+import crawl { Area, Font, Glyph, Pace, Screen, Strip, TripCount }
+import random
 
 const count = 100_000
 const longest_skip = 4_294_967_295
 
 fn main() {
+  for seed in 0..60 { skip_any_line(seed) }
   outlast_the_others(1, 180_000, 10, 126)
   outlast_the_others(1000, longest_skip, 10, 131)
   outlast_the_others(1000, longest_skip, 1_000_000, 97)
 }
 
 fn check(is_true: Bool, what: Str) {
-  if not is_true { panic("expected that {what}") }
+  if is_true { return }
+  Log.line("expected that {what}")
+  panic("a check failed")
 }
 
 // Returns a strip that has one dot, after `blank` columns.
@@ -47,4 +51,49 @@ fn outlast_the_others(spacing: Int, fields: u32, pace: Pace, position: Int) {
 
   exact = crawl.Distance { pixels: position, numerator: 0, denominator: 1 }
   check(screen.position(last) == exact, "the last is at {position}")
+}
+
+fn pick(edit rng: random.Rng, choices: [Int]) -> Int { choices[rng.below(choices.size)] }
+
+// Each seed has its own lane, speed, strips and trips, and its own spacing and order of deadlines.
+// A wide lane shows thousands of short strips at once, and one long strip can outweigh a whole
+// line.
+fn skip_any_line(seed: Int) {
+  var rng = random.new(seed)
+  var screen = Screen.new(crawl.Format { ..crawl.hd_1080i50, width: 65_535, height: 3 })
+  band = Area { left: 0, top: 0, width: pick(edit rng, [1, 100, 65_535]), height: 3 }
+  pace = crawl.Thousandths.units(pick(edit rng, [0, 1, 500, 10_000, 987_654, 1_000_000_000]))
+  ticker = screen.add_lane(:crawl, band, :per_field(pace), gap: pick(edit rng, [1, 10]))
+
+  spacing = pick(edit rng, [1, 7, 1000, 42_000])
+  var deadlines = List.filled_by(count, n => spacing * n + rng.below(spacing))
+  match rng.below(3) {
+    0 => deadlines.reverse()
+    1 => rng.shuffle(edit deadlines)
+    else => {}
+  }
+
+  strips = [strip(1), strip(40, blank: 30), strip(1_000_000)]
+  (kinds, most_trips) = (rng.below(3) + 1, pick(edit rng, [3, count, 1_000_000_000]))
+  for deadline in deadlines {
+    trips: TripCount? = if rng.below(3) == 0 { none } else { rng.below(most_trips) + 1 }
+    _ = screen.add(
+      ticker,
+      strips[rng.below(kinds)],
+      repeats: true,
+      trips: trips,
+      deadline: deadline,
+    )
+  }
+
+  last = screen.add(ticker, strips[0], repeats: true)
+  fields = pick(edit rng, [spacing * count / 2, spacing * count, longest_skip])
+  var paused = copy screen
+  skip_in_time(edit screen, u32(fields), "seed {seed}")
+
+  // A pause partway changes nothing.
+  pause = rng.below(min(fields, spacing * count))
+  for part in [pause, fields - pause] { skip_in_time(edit paused, u32(part), "seed {seed}") }
+  check(paused.order(ticker) == screen.order(ticker), "seed {seed} has the same order")
+  check(paused.position(last) == screen.position(last), "seed {seed} has the same position")
 }
