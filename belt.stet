@@ -3,9 +3,10 @@
 // Messages wait in line outside the lane, and cross it one behind another, as on a conveyor belt. A
 // message's position is how far its front has travelled past the edge where it enters.
 
-part belt_state, proofs/belt, proofs/moving, proofs/skipping
+part belt_state, circuit, proofs/belt, proofs/moving, proofs/skipping
 
 import ./motion { Length, Ticks }
+import ./tally { Summary, Tally }
 
 pub type TripCount = Int where 1 <= it <= 1_000_000_000
 
@@ -29,10 +30,11 @@ pub data Message<T: Owned + Copy> {
 // Returns the message as it rejoins the line after that many trips, or none if it has made its
 // last.
 fn Message.after_trips(take self, count: Ticks) -> Message<T>? {
-  require count > 0
+  require count >= 0
 
   claim identical((old self).rejoined(count), if result is some(again) { [again] } else { [] })
 
+  if count == 0 { return self }
   left = @trips_left else return Message { ..self, is_sent_next: false }
   if left <= count { return none }
   Message { ..self, trips_left: TripCount(left - count), is_sent_next: false }
@@ -116,7 +118,9 @@ pub fn Belt.position(self, id: Int) -> Ticks? {
 }
 
 // Lets `count` fields go by, starting with the one numbered `first`, and moves by `step` in each.
-// It only stops at the fields that are a message's deadline.
+// The cost depends on what's on the belt, and not on the distance or the deadlines.
+//
+// It makes the whole move at once, and then works out who started a trip on the way.
 pub fn Belt.pass_fields(edit self, first: Size, count: u32, step: Ticks) {
   require 0 <= step <= 1 << 68
   proved require @state().has_no_deadline_before(first)
@@ -130,36 +134,66 @@ pub fn Belt.pass_fields(edit self, first: Size, count: u32, step: Ticks) {
     @state().has_fed_line(start, step * count)
   }
 
-  end = first + count
-  var field: Int = first
-  while @deadline_before(end) is some(deadline) {
-    invariant first <= field <= end and @state().has_no_deadline_before(field)
-    invariant identical(@state(), start.after_fields(first, field, step))
-    invariant @state().has_passed(start, first, field, step)
-    invariant field == first or not start.has_no_deadline_before(end)
-    decreases end - field
+  skip = Skip { first, end: first + count, step }
+  earliest = @deadline_before(skip.end)
 
-    proof quiet_fields_add_up(start, first, field, deadline + 1, step)
-    proof stretches_join_up(start, @state(), first, field, deadline + 1, step)
-    @advance(step * (deadline + 1 - field))
-    proof expiring_keeps_trips(start, @state(), first, deadline + 1, step)
-    @expire(deadline)
-    field = deadline + 1
+  (length, distance) = (@length, step * count)
+  for edit trip in @trips { trip.travelled += distance }
+  @trips.retain(trip => not trip.has_crossed(length))
+  @next_position += distance
+
+  // Deadlines cut the rounds short. That needs a circuit, unless the move is too short to give
+  // every message a turn.
+  if earliest is some(deadline)
+      and skip.since(deadline) >= length
+      and (@next_position - length) / @gap >= @waiting.size {
+    var circuit = Circuit.new(replace(edit @waiting, Deque()), @next_position, length, @gap, skip)
+    circuit.pass_deadlines()
+    (@waiting, @next_position) = (circuit.line(), circuit.front())
   }
 
-  spec now = @state()
-  proof stretches_join_up(start, now, first, field, end, step)
-  proof advancing_feeds_the_line(now, step * (end - field))
-  prove identical(now.advanced(step * (end - field)), start.after_fields(first, end, step)) by {
-    if field == end {
-      going_nowhere_changes_nothing(now)
+  // Nobody could see the whole rounds that fit between the lane's far end and the line's front.
+  // Each pass halves the round or takes a quarter off that stretch, so there are only a few.
+  while round_within(@waiting, @gap, @next_position - length) is some(round) {
+    decreases @next_position
+
+    rounds = (@next_position - length) / round
+    @next_position -= go_around(edit @waiting, @gap, rounds)
+  }
+
+  // Only what's left of this round can cross unseen. Each turn after that adds a trip.
+  while @waiting.first() is some(next) {
+    since = skip.since(next.deadline)
+    is_in_time = @next_position - since > next.lead
+    if not is_in_time and next.deadline >= skip.end { break }
+
+    message = @waiting.pop_front() else panic("a message is waiting")
+    if is_in_time {
+      trip = Trip { message, travelled: @next_position }
+      @next_position -= message.length + @gap
+      if message.after_trips(1) is some(again) { @waiting.push_back(again) }
+      if not trip.has_crossed(length) { @trips.push(trip) }
     } else {
-      quiet_fields_add_up(start, first, field, end, step)
-      expiring_early_changes_nothing(now, step * (end - field), end - 1)
+      // At its deadline, the next in line went on from the edge, or from further back.
+      @next_position = min(@next_position, since)
     }
   }
 
-  @advance(step * (end - field))
+  if earliest is not none { @waiting.retain(message => message.deadline >= skip.end) }
+
+  // An idle belt doesn't save up distance, or its next message would appear in mid-screen.
+  if @waiting.is_empty() { @next_position = min(@next_position, 0) }
+}
+
+// The fields from `first` up to `end`, in each of which the belt moves by `step`.
+type Skip { first: Size, end: Int, step: Ticks }
+  where 0 <= end - first < 1 << 32 and 0 <= step <= 1 << 68
+
+// Returns how far the belt moves after the field of a deadline.
+fn Skip.since(self, deadline: Int) -> Length {
+  proved require deadline >= @first
+
+  if deadline < @end { @step * (@end - 1 - deadline) } else { 0 }
 }
 
 // Returns the earliest deadline of a message in line, if that's before the field `end`.
@@ -176,68 +210,6 @@ fn Belt.deadline_before(edit self, end: Int) -> Int? {
   for message in @waiting { earliest = min(earliest, message.deadline) }
   @earliest_deadline = earliest
   if earliest < end { earliest } else { none }
-}
-
-// Moves everything along. The cost depends on what's on the belt, and not on the distance.
-fn Belt.advance(edit self, distance: Length) {
-  spec start = (old self).state()
-  claim identical(@state(), start.advanced(distance))
-  claim every message in @waiting { start.has_in_line(message) }
-
-  proof advancing_is_sound(start, distance)
-  proof settling_keeps_the_lane(start.moved(distance))
-  length = @length
-  for edit trip in @trips { trip.travelled += distance }
-  prove identical(@trips, start.trips.map(trip => trip.moved(distance)))
-  @trips.retain(trip => not trip.has_crossed(length))
-  @next_position += distance
-  prove identical(@state(), start.moved(distance))
-
-  // Nobody could see the whole rounds that fit between the lane's far end and the line's front.
-  // Each pass halves the round or takes a quarter off that stretch, so there are only a few.
-  while round_within(@waiting, @gap, @next_position - length) is some(round) {
-    invariant identical(@state().settled(), start.advanced(distance))
-    invariant -(1 << 101) <= @next_position <= 1 << 101 and @waiting.size <= old @waiting.size
-    decreases @next_position
-
-    rounds = (@next_position - length) / round
-    proof rounds_only_get_shorter(@waiting.items(), @gap, rounds)
-    proof rounds_go_unseen(@state(), rounds)
-    spec next = @state().after_unseen(rounds)
-    @next_position -= go_around(edit @waiting, @gap, rounds)
-    prove identical(@state(), next)
-  }
-
-  // Only what's left of this round can cross unseen. Each turn after that adds a trip.
-  spec var unseen = @waiting.size
-  spec var turns = 0
-  while @waiting.first() is some(next) and @next_position > next.lead {
-    invariant identical(@state().settled(), start.advanced(distance))
-
-    // Once `unseen` is 0, the front of the line is short of the lane's far end.
-    invariant unseen >= 0
-      and is_within_turns(@next_position - length, @waiting.items(), unseen, @gap)
-    invariant turns + unseen <= old @waiting.size + @trips.size
-    decreases @next_position
-
-    spec now = @state()
-    proof one_turn_less(@next_position - length, @waiting.items(), unseen, @gap)
-    message = @waiting.pop_front() else panic("a message is waiting")
-    trip = Trip { message, travelled: @next_position }
-    @next_position -= message.length + @gap
-    if message.after_trips(1) is some(again) { @waiting.push_back(again) }
-    if not trip.has_crossed(length) { @trips.push(trip) }
-
-    prove identical(@state(), now.after_turn())
-    spec turns += 1
-    spec unseen = max(unseen - 1, 0)
-  }
-
-  // However far the belt goes, the loop runs once at most for each message and each visible trip.
-  prove turns <= old @waiting.size + @trips.size
-
-  // An idle belt doesn't save up distance, or its next message would appear in mid-screen.
-  if @waiting.is_empty() { @next_position = min(@next_position, 0) }
 }
 
 // Returns the length of the line's next round, if it has one and that's no more than `limit`.
@@ -312,15 +284,6 @@ pub fn Belt.clear(edit self) {
 
   @remove_where(_ => true)
   @is_cleared = true
-}
-
-// Withdraws the messages whose deadline is this field.
-fn Belt.expire(edit self, field: Int) {
-  claim identical(@state(), (old self).state().expired(field))
-  claim @state().has_no_deadline_before(field + 1) and @state().delays_nobody((old self).state())
-
-  proof leaving_is_sound(@state(), message => message.deadline <= field)
-  @remove_where(message => message.deadline <= field)
 }
 
 inline fn Belt.remove_where(edit self, leaves: pure fn(Message<T>) -> Bool) {

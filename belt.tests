@@ -13,6 +13,8 @@ fn belt_of(messages: [Message<Bool>]) -> Belt<Bool> {
   belt
 }
 
+fn Belt.advance(edit self, distance: Int) { @pass_fields(0, 1, distance) }
+
 fn Belt.positions(self) -> List<(Int, Int)> {
   @trips.map(trip => (trip.message.id, Int(trip.travelled)))
 }

@@ -71,6 +71,7 @@ spec fn State.after_turn(self) -> State<T> {
 
 // What's left of a message once it has had that many turns, which may be nothing.
 spec fn Message.rejoined(self, turns: Int) -> [Message<T>] {
+  if turns == 0 { return [self] }
   left = @trips_left else return [Message { ..self, is_sent_next: false }]
   if not 0 <= turns < left { return [] }
   [Message { ..self, trips_left: left - turns, is_sent_next: false }]

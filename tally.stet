@@ -69,12 +69,6 @@ pub fn Tally.remove(edit self, place: Size) {
   }
 }
 
-pub fn Tally.has(self, place: Size) -> Bool {
-  require place < @size
-
-  @nodes[@size + place].room > 0
-}
-
 pub fn Tally.whole(self) -> Summary {
   claim result.room == min(room_of(@items()), most_room)
   claim every each in @items() {

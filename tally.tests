@@ -1,7 +1,7 @@
 fn expect_totals(tally: Tally, messages: [Summary]) {
   var room: Ticks = 0
   for place, each in messages {
-    expect tally.room_before(place) == room and tally.has(place) == (each.room > 0)
+    expect tally.room_before(place) == room
     room = min(room + each.room, most_room)
   }
 
