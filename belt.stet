@@ -3,7 +3,13 @@
 // Messages wait in line outside the lane, and cross it one behind another, as on a conveyor belt. A
 // message's position is how far its front has travelled past the edge where it enters.
 
-part belt_state, circuit, proofs/belt, proofs/moving, proofs/skipping
+part belt_state
+part circuit
+part proofs/belt
+part proofs/moving
+part proofs/skipping
+part proofs/sweeping
+part proofs/circuit
 
 import ./motion { Length, Ticks }
 import ./tally { Summary, Tally }
@@ -136,11 +142,18 @@ pub fn Belt.pass_fields(edit self, first: Size, count: u32, step: Ticks) {
 
   skip = Skip { first, end: first + count, step }
   earliest = @deadline_before(skip.end)
+  spec safe = if earliest is none { skip.end } else { Int(first) }
+  spec goal = start.after_fields(first, skip.end, step)
+  proof fields_keep_the_rules(start, first, skip.end, step)
+  proof quiet_fields_feed_the_line(start, first, skip.end, step)
+  proof sweeping_takes_each_field(start, skip)
 
   (length, distance) = (@length, step * count)
   for edit trip in @trips { trip.travelled += distance }
+  prove identical(@trips, start.trips.map(trip => trip.moved(distance)))
   @trips.retain(trip => not trip.has_crossed(length))
   @next_position += distance
+  prove identical(@state(), start.moved(distance))
 
   // Deadlines cut the rounds short. That needs a circuit, unless the move is too short to give
   // every message a turn.
@@ -148,41 +161,72 @@ pub fn Belt.pass_fields(edit self, first: Size, count: u32, step: Ticks) {
       and skip.since(deadline) >= length
       and (@next_position - length) / @gap >= @waiting.size {
     var circuit = Circuit.new(replace(edit @waiting, Deque()), @next_position, length, @gap, skip)
+    proof trips_play_no_part(circuit.state(), skip, @trips)
     circuit.pass_deadlines()
+    proof trips_play_no_part(circuit.state(), skip, @trips)
     (@waiting, @next_position) = (circuit.line(), circuit.front())
+    prove identical(@state(), State { ..circuit.state(), trips: @trips })
+  } else {
+    proof no_circuit_is_needed(@state(), skip, earliest else skip.end)
   }
 
   // Nobody could see the whole rounds that fit between the lane's far end and the line's front.
   // Each pass halves the round or takes a quarter off that stretch, so there are only a few.
   while round_within(@waiting, @gap, @next_position - length) is some(round) {
+    invariant identical(@state().swept(skip), goal)
+    invariant @state().has_no_deadline_before(safe) and @state().is_past_early_deadlines(skip)
+    invariant -(1 << 101) <= @next_position <= 1 << 101 and @waiting.size <= old @waiting.size
     decreases @next_position
 
     rounds = (@next_position - length) / round
+    proof rounds_only_get_shorter(@waiting.items(), @gap, rounds)
+    proof rounds_keep_deadlines(@waiting.items(), rounds)
+    proof rounds_go_unseen(@state(), skip, length, rounds)
+    spec next = @state().after_unseen(rounds)
     @next_position -= go_around(edit @waiting, @gap, rounds)
+    prove identical(@state(), next)
   }
 
   // Only what's left of this round can cross unseen. Each turn after that adds a trip.
+  proof the_last_round_is_short(@state(), skip)
+  spec var turns = 0
   while @waiting.first() is some(next) {
+    invariant identical(@state().swept(skip), goal) and @state().has_no_deadline_before(safe)
+    invariant -(1 << 101) <= @next_position <= 1 << 101
+    invariant turns + @state().unseen_turns(skip) <= old @waiting.size + @trips.size
+    decreases (max(@next_position, 0), @waiting.size)
+
     since = skip.since(next.deadline)
     is_in_time = @next_position - since > next.lead
     if not is_in_time and next.deadline >= skip.end { break }
 
+    spec now = @state()
+    proof one_step_less(now, skip)
     message = @waiting.pop_front() else panic("a message is waiting")
     if is_in_time {
       trip = Trip { message, travelled: @next_position }
       @next_position -= message.length + @gap
       if message.after_trips(1) is some(again) { @waiting.push_back(again) }
       if not trip.has_crossed(length) { @trips.push(trip) }
+      prove identical(@state(), now.after_turn())
+      spec turns += 1
     } else {
       // At its deadline, the next in line went on from the edge, or from further back.
       @next_position = min(@next_position, since)
+      prove identical(@state(), now.after_missing(skip))
     }
   }
 
+  // However far the belt goes, it takes one turn at most for each message and each visible trip.
+  prove turns <= old @waiting.size + @trips.size
+
+  spec last = @state()
   if earliest is not none { @waiting.retain(message => message.deadline >= skip.end) }
+  prove identical(@state(), last.keeping(skip.end))
 
   // An idle belt doesn't save up distance, or its next message would appear in mid-screen.
   if @waiting.is_empty() { @next_position = min(@next_position, 0) }
+  prove identical(@state(), goal)
 }
 
 // The fields from `first` up to `end`, in each of which the belt moves by `step`.
@@ -192,6 +236,8 @@ type Skip { first: Size, end: Int, step: Ticks }
 // Returns how far the belt moves after the field of a deadline.
 fn Skip.since(self, deadline: Int) -> Length {
   proved require deadline >= @first
+
+  claim result == @distance_after(deadline)
 
   if deadline < @end { @step * (@end - 1 - deadline) } else { 0 }
 }

@@ -16,7 +16,12 @@ type Circuit<T: Owned + Copy> {
   next: Size = 0,
   // Where this round starts, after the skip's whole move.
   start: Ticks,
-}
+} where length > 0 and gap > 0
+  claim @next <= @places.size and @totals.size == @places.size
+  claim every i, place in @places { @totals.items()[i] == summary(place, @gap) }
+  claim have_no_deadline_before(@places, @skip.first)
+  claim have_trips(@places, if @next > 0 { @rounds + 1 } else { @rounds })
+  claim @rounds >= 0 and @start + @rounds <= 1 << 101 and @state().front >= -(1 << 101)
 
 fn Circuit.new(
   take line: Deque<Message<T>>,
@@ -25,7 +30,14 @@ fn Circuit.new(
   gap: Length,
   skip: Skip,
 ) -> Circuit<T> {
+  proved require line.size > 0, length > 0, gap > 0, -(1 << 101) <= front <= 1 << 101
+  proved require every message in line { message.deadline >= skip.first }
+
+  claim result.skip == skip and result.places.size == (old line).size
+  claim identical(result.state(), State { length, gap, trips: [], line: (old line).items(), front })
+
   places = line.map(message => some(message))
+  proof all_are_in_line(line.items(), places)
   totals = Tally.new(places.map(place => summary(place, gap)))
   Circuit { length, gap, skip, places, totals, start: front }
 }
@@ -39,23 +51,41 @@ fn summary<T: Owned + Copy>(place: Message<T>?, gap: Length) -> Summary {
 // Takes, in order, the deadlines that go by a lane's length or more before the skip's end. It stops
 // early at a message whose last trip will still be visible.
 fn Circuit.pass_deadlines(edit self) {
-  while @skip.since(@totals.whole().deadline) >= @length {
+  claim @ends_like(old self) and @state().is_past_early_deadlines(@skip)
+
+  while @since_next_deadline() >= @length {
+    invariant @ends_like(old self)
+    decreases @messages_left()
+
     @go_around()
-    if @has_spent_message() {
-      @remove(@totals.find_fewest_trips())
-    } else if not @expire(@totals.find_earliest()) {
-      return
-    }
+    if @has_spent_message() { @remove_spent_message() } else if not @expire_next() { return }
   }
+
+  proof none_has_an_earlier_deadline(self)
+}
+
+fn Circuit.since_next_deadline(self) -> Length {
+  claim result == @skip.distance_after(@totals.whole().deadline)
+
+  proof totals_are_right(self)
+  @skip.since(@totals.whole().deadline)
 }
 
 // Finishes as many rounds as it can before the next deadline, or until a message's trips run out.
 fn Circuit.go_around(edit self) {
-  Summary { room, deadline, trips } = @totals.whole()
-  var rounds = (@start - @skip.since(deadline)) / room
+  proved require @since_next_deadline() >= @length
+
+  claim @ends_like(old self) and identical(@places, old @places) and identical(@totals, old @totals)
+  claim @has_spent_message() or @start - @since_next_deadline() < room_in(@places, @gap)
+
+  proof totals_are_right(self)
+  Summary { room, trips, .. } = @totals.whole()
+  var rounds = (@start - @since_next_deadline()) / room
   if trips != tally.unlimited { rounds = min(rounds, trips - @rounds) }
   if rounds <= 0 { return }
 
+  prove rounds <= rounds * room <= @start - @since_next_deadline()
+  proof rounds_are_only_counted(self, rounds)
   @rounds += rounds
   @next = 0
   @start -= rounds * room
@@ -66,33 +96,65 @@ fn Circuit.has_spent_message(self) -> Bool {
   trips != tally.unlimited and trips == @rounds
 }
 
+fn Circuit.remove_spent_message(edit self) {
+  proved require @has_spent_message()
+
+  claim @ends_like(old self) and @messages_left() < (old self).messages_left()
+
+  place = @totals.find_fewest_trips()
+  proof one_place_less(@places, place, @gap, @rounds)
+  @places[place] = none
+  @totals.remove(place)
+}
+
 // Takes out the message that has the next deadline, which falls in this round. Returns false, and
 // changes nothing, if its last trip will still be visible.
-fn Circuit.expire(edit self, place: Size) -> Bool {
+fn Circuit.expire_next(edit self) -> Bool {
+  proved require @since_next_deadline() >= @length, not @has_spent_message()
+  proved require @start - @since_next_deadline() < room_in(@places, @gap)
+
+  claim @ends_like(old self)
+  claim if result {
+    @messages_left() < (old self).messages_left()
+  } else {
+    @state().is_past_early_deadlines(@skip)
+  }
+
+  proof totals_are_right(self)
+  place = @totals.find_earliest()
   message = @places[place] else panic("a message has this deadline")
+  proof rooms_are_right(self, place)
   position = @start - @totals.room_before(place)
-  at_deadline = position - @skip.since(message.deadline)
+  at_deadline = position - @since_next_deadline()
   if place >= @next and at_deadline > message.lead {
+    proof its_turn_comes_in_time(self, place, message)
     if position < @length + message.length { return false }
     @next = place + 1
   }
 
   // If it had started, it keeps its room in this round. If not, those behind it move up, but no
   // further than the edge.
-  @start -= if place < @next { message.length + @gap } else { max(at_deadline, 0) }
-  @remove(place)
+  lost = if place < @next { message.length + @gap } else { max(at_deadline, 0) }
+  proof it_has_no_more_turns(self, place, message, lost)
+  @start -= lost
+  @places[place] = none
+  @totals.remove(place)
   true
 }
 
-fn Circuit.remove(edit self, place: Size) {
-  @places[place] = none
-  @totals.remove(place)
+// Returns the position of the first in line.
+fn Circuit.front(self) -> Ticks {
+  claim result == @state().front
+
+  proof rooms_are_right(self, @next)
+  @start - @totals.room_before(@next)
 }
 
-// Returns the position of the first in line.
-fn Circuit.front(self) -> Ticks { @start - @totals.room_before(@next) }
-
 fn Circuit.line(self) -> Deque<Message<T>> {
+  claim identical(result.items(), @state().line) and result.size <= @places.size
+  claim every message in result { message.deadline >= @skip.first }
+
+  proof line_has_no_deadline_before(self, @skip.first)
   var line = Deque<Message<T>>()
   rejoin(edit line, @places[@next..], @rounds)
   rejoin(edit line, @places[..@next], @rounds + 1)
@@ -100,9 +162,71 @@ fn Circuit.line(self) -> Deque<Message<T>> {
 }
 
 fn rejoin<T: Owned + Copy>(edit line: Deque<Message<T>>, places: [Message<T>?], turns: Ticks) {
-  for place in places {
+  proved require turns >= 0
+
+  claim identical(line.items(), (old line).items() + in_line(places, turns))
+  claim line.size <= old line.size + places.size
+
+  for done, place in places {
+    invariant identical(line.items(), (old line).items() + in_line(places[..done], turns))
+    invariant line.size <= old line.size + done
+
     if place is some(message) and message.after_trips(turns) is some(again) {
       line.push_back(again)
     }
+  }
+}
+
+// The claims are written in these terms.
+
+spec fn Circuit.state(self) -> State<T> { @state_with(@places, @rounds, @next, @start) }
+
+spec fn Circuit.state_with(
+  self,
+  places: [Message<T>?],
+  rounds: Int,
+  next: Int,
+  start: Int,
+) -> State<T> {
+  split = min(max(next, 0), places.size)
+  State {
+    length: @length,
+    gap: @gap,
+    trips: [],
+    line: in_line(places[split..], rounds) + in_line(places[..split], rounds + 1),
+    front: start - room_in(places[..split], @gap),
+  }
+}
+
+// The skip will end just as it would have from `before`.
+spec fn Circuit.ends_like(self, before: Circuit<T>) -> Bool {
+  @skip == before.skip
+    and @length == before.length
+    and @gap == before.gap
+    and @places.size == before.places.size
+    and identical(@state().swept(@skip), before.state().swept(@skip))
+}
+
+spec fn Circuit.messages_left(self) -> Int { @places.count(place => place is not none) }
+
+spec fn in_line<T: Owned + Copy>(places: [Message<T>?], turns: Int) -> [Message<T>] {
+  places.flat_map(place => if place is some(message) { message.rejoined(turns) } else { [] })
+}
+
+spec fn room_in<T: Owned + Copy>(places: [Message<T>?], gap: Length) -> Int {
+  claim result >= 0
+
+  places.sum(place => if place is some(message) { message.length + gap } else { 0 })
+}
+
+spec fn have_no_deadline_before<T: Owned + Copy>(places: [Message<T>?], field: Int) -> Bool {
+  every place in places {
+    if place is some(message) { message.deadline >= field }
+  }
+}
+
+spec fn have_trips<T: Owned + Copy>(places: [Message<T>?], count: Int) -> Bool {
+  every place in places {
+    if place is some(message) and message.trips_left is some(left) { left >= count }
   }
 }

@@ -63,23 +63,3 @@ proof fn sent_next_are_a_prefix<T: Owned + Copy>(line: [Message<T>], count: Size
     prove identical(line[1..].filter(each => not each.is_sent_next and each.id != id), line[1..])
   }
 }
-
-// The distance is less than the room that the first `turns` messages take.
-spec fn is_within_turns<T: Owned + Copy>(
-  distance: Int,
-  line: [Message<T>],
-  turns: Int,
-  gap: Length,
-) -> Bool {
-  opaque
-
-  line.size == 0 or (0 <= turns <= line.size and distance < room(line[..turns], gap))
-}
-
-proof fn one_turn_less<T: Owned + Copy>(beyond: Int, line: [Message<T>], turns: Int, gap: Length) {
-  require line.size > 0, is_within_turns(beyond, line, turns, gap)
-
-  spec next = line[1..] + line[0].rejoined(1)
-  claim turns > 0 or beyond < 0
-  claim is_within_turns(beyond - line[0].length - gap, next, max(turns - 1, 0), gap)
-}

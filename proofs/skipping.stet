@@ -42,14 +42,18 @@ proof fn rounds_add_up<T: Owned + Copy>(line: [Message<T>], gap: Length, rounds:
   }
 }
 
-// The messages in `ahead` are all past the far end of the lane, so their turns leave no trips.
+// The messages in `ahead` are all past `beyond`, which is out of the lane and in time for each of
+// their deadlines. So they all have their turns, and leave no trips.
 proof fn turns_go_unseen<T: Owned + Copy>(
   now: State<T>,
+  skip: Skip,
+  beyond: Int,
   ahead: [Message<T>],
   behind: [Message<T>],
 ) {
-  require now.gap > 0, identical(now.line, ahead + behind)
-  require room(ahead, now.gap) <= now.front - now.length
+  require now.gap > 0, identical(now.line, ahead + behind), beyond >= now.length
+  require ahead.size == 0 or room(ahead, now.gap) <= now.front - beyond
+  require skip.spares(ahead, beyond)
   decreases ahead.size
 
   spec later = State {
@@ -58,13 +62,15 @@ proof fn turns_go_unseen<T: Owned + Copy>(
     front: now.front - room(ahead, now.gap),
   }
 
-  claim identical(now.settled(), later.settled())
+  claim identical(now.swept(skip), later.swept(skip))
+  claim now.unseen_turns(skip) <= ahead.size + later.unseen_turns(skip)
 
   if ahead.size > 0 {
     prove room(ahead, now.gap) == ahead[0].length + now.gap + room(ahead[1..], now.gap)
     prove room(ahead[1..], now.gap) >= 0
-    prove identical(now.settled(), now.after_turn().settled())
-    turns_go_unseen(now.after_turn(), ahead[1..], behind + ahead[0].rejoined(1))
+    prove now.is_in_time(skip)
+    prove identical(now.swept(skip), now.after_turn().swept(skip))
+    turns_go_unseen(now.after_turn(), skip, beyond, ahead[1..], behind + ahead[0].rejoined(1))
   }
 }
 
@@ -76,21 +82,29 @@ spec fn State.after_unseen(self, rounds: Int) -> State<T> {
   }
 }
 
-proof fn rounds_go_unseen<T: Owned + Copy>(now: State<T>, rounds: Int) {
-  require now.gap > 0,
-    rounds > 0,
-    room_for_rounds(now.line, now.gap, rounds) <= now.front - now.length
+proof fn rounds_go_unseen<T: Owned + Copy>(now: State<T>, skip: Skip, beyond: Int, rounds: Int) {
+  require now.gap > 0, rounds > 0, beyond >= now.length, skip.spares(now.line, beyond)
+  require room_for_rounds(now.line, now.gap, rounds) <= now.front - beyond
   decreases rounds
 
-  claim identical(now.settled(), now.after_unseen(rounds).settled())
+  claim identical(now.swept(skip), now.after_unseen(rounds).swept(skip))
 
   rounds_only_get_shorter(now.line, now.gap, rounds)
   rounds_only_get_shorter(now.line, now.gap, 1)
-  turns_go_unseen(now, now.line, [])
+  turns_go_unseen(now, skip, beyond, now.line, [])
   if rounds > 1 {
     rounds_add_up(now.line, now.gap, rounds)
-    rounds_go_unseen(now.after_unseen(1), rounds - 1)
+    rounds_keep_deadlines(now.line, 1)
+    rounds_go_unseen(now.after_unseen(1), skip, beyond, rounds - 1)
   }
+}
+
+proof fn rounds_keep_deadlines<T: Owned + Copy>(line: [Message<T>], rounds: Int) {
+  claim every again in after_rounds(line, rounds) {
+    any each in line { each.deadline == again.deadline }
+  }
+
+  if line.size > 0 { rounds_keep_deadlines(line[1..], rounds) }
 }
 
 proof fn moves_add_up<T: Owned + Copy>(start: State<T>, first: Int, second: Int) {
@@ -168,6 +182,53 @@ spec fn State.has_passed(self, start: State<T>, first: Int, field: Int, step: In
     and @has_moved(start, step * (field - first))
     and @has_nothing_new(start, step * (field - first))
     and @has_no_late_trips(start, first, field, step)
+}
+
+// All that `pass_fields` claims follows from passing one field at a time.
+proof fn fields_keep_the_rules<T: Owned + Copy>(start: State<T>, first: Int, end: Int, step: Int) {
+  require first <= end, step >= 0, start.is_sound(), start.is_settled()
+  require start.has_no_deadline_before(first)
+  decreases end - first
+
+  spec after = start.after_fields(first, end, step)
+  claim after.is_sound() and after.is_settled() and after.has_no_deadline_before(end)
+  claim after.has_passed(start, first, end, step)
+
+  if first < end {
+    spec now = start.after_fields(first, end - 1, step)
+    fields_keep_the_rules(start, first, end - 1, step)
+    stretches_join_up(start, now, first, end - 1, end, step)
+    advancing_is_sound(now, step)
+    expiring_keeps_trips(start, now.advanced(step), first, end, step)
+    leaving_is_sound(now.advanced(step), message => message.deadline <= end - 1)
+    prove identical(after, now.advanced(step).expired(end - 1))
+  }
+}
+
+proof fn quiet_fields_feed_the_line<T: Owned + Copy>(
+  start: State<T>,
+  first: Int,
+  end: Int,
+  step: Int,
+) {
+  require first <= end, step >= 0, start.is_sound(), start.is_settled()
+
+  spec distance = step * (end - first)
+  claim if start.has_no_deadline_before(end) {
+    start.after_fields(first, end, step).has_fed_line(start, distance)
+  }
+
+  if start.has_no_deadline_before(end) {
+    advancing_feeds_the_line(start, distance)
+    if first == end {
+      going_nowhere_changes_nothing(start)
+    } else {
+      quiet_fields_add_up(start, first, first, end, step)
+      expiring_early_changes_nothing(start, distance, end - 1)
+    }
+
+    prove identical(start.after_fields(first, end, step), start.advanced(distance))
+  }
 }
 
 proof fn expiring_keeps_trips<T: Owned + Copy>(
