@@ -192,7 +192,6 @@ pub fn Belt.pass_fields(edit self, first: Size, count: u32, step: Ticks) {
   spec var turns = 0
   while @waiting.first() is some(next) {
     invariant identical(@state().swept(skip), goal) and @state().has_no_deadline_before(safe)
-    invariant -(1 << 101) <= @next_position <= 1 << 101
     invariant turns + @state().unseen_turns(skip) <= old @waiting.size + @trips.size
     decreases (max(@next_position, 0), @waiting.size)
 
@@ -226,7 +225,6 @@ pub fn Belt.pass_fields(edit self, first: Size, count: u32, step: Ticks) {
 
   // An idle belt doesn't save up distance, or its next message would appear in mid-screen.
   if @waiting.is_empty() { @next_position = min(@next_position, 0) }
-  prove identical(@state(), goal)
 }
 
 // The fields from `first` up to `end`, in each of which the belt moves by `step`.

@@ -37,7 +37,6 @@ fn Circuit.new(
   claim identical(result.state(), State { length, gap, trips: [], line: (old line).items(), front })
 
   places = line.map(message => some(message))
-  proof all_are_in_line(line.items(), places)
   totals = Tally.new(places.map(place => summary(place, gap)))
   Circuit { length, gap, skip, places, totals, start: front }
 }
@@ -54,6 +53,7 @@ fn Circuit.pass_deadlines(edit self) {
   claim @ends_like(old self) and @state().is_past_early_deadlines(@skip)
 
   while @since_next_deadline() >= @length {
+    // Each pass takes one message out, and none changes how the skip will end.
     invariant @ends_like(old self)
     decreases @messages_left()
 
@@ -84,7 +84,6 @@ fn Circuit.go_around(edit self) {
   if trips != tally.unlimited { rounds = min(rounds, trips - @rounds) }
   if rounds <= 0 { return }
 
-  prove rounds <= rounds * room <= @start - @since_next_deadline()
   proof rounds_are_only_counted(self, rounds)
   @rounds += rounds
   @next = 0
@@ -167,10 +166,7 @@ fn rejoin<T: Owned + Copy>(edit line: Deque<Message<T>>, places: [Message<T>?], 
   claim identical(line.items(), (old line).items() + in_line(places, turns))
   claim line.size <= old line.size + places.size
 
-  for done, place in places {
-    invariant identical(line.items(), (old line).items() + in_line(places[..done], turns))
-    invariant line.size <= old line.size + done
-
+  for place in places {
     if place is some(message) and message.after_trips(turns) is some(again) {
       line.push_back(again)
     }

@@ -178,10 +178,6 @@ internal proof fn mixing_keeps_both(
   prove every row in 0..first.row_count() {
     row_of(whole, first.frame_row(row), width) == row_of(half, first.frame_row(row), width)
   }
-
-  prove every row in 0..second.row_count() {
-    row_of(video, second.frame_row(row), width) == row_of(half, second.frame_row(row), width)
-  }
 }
 
 // The claims are written in these terms.

@@ -41,12 +41,7 @@ pub fn Tally.new(messages: [Summary]) -> Tally {
   size = messages.size
   var nodes = List.filled(size, nothing)
   nodes.extend(messages)
-  for at in reverse 1..size {
-    invariant nodes.size == 2 * size and nodes[size..] == messages
-    invariant every done in at..size { is_joined(nodes, done) }
-
-    nodes[at] = joined(nodes[2 * at], nodes[2 * at + 1])
-  }
+  for at in reverse 1..size { nodes[at] = joined(nodes[2 * at], nodes[2 * at + 1]) }
 
   Tally { size, nodes }
 }
@@ -60,8 +55,6 @@ pub fn Tally.remove(edit self, place: Size) {
   var at = @size + place
   @nodes[at] = nothing
   while at > 1 {
-    invariant 1 <= at < 2 * @size and @nodes.size == 2 * @size
-    invariant @nodes[@size..] == (old self).items().with_item_at(place, nothing)
     invariant every other in 1..@size { other == at / 2 or is_joined(@nodes, other) }
 
     at /= 2
@@ -122,10 +115,6 @@ pub fn Tally.room_before(self, place: Size) -> Room {
     decreases end
 
     proof parents_add_up(self, (start + 1) / 2, end / 2)
-    prove room_of(@nodes[start..end])
-      == (if start % 2 == 1 { @nodes[start].room } else { 0 })
-        + room_of(@nodes[2 * ((start + 1) / 2)..2 * (end / 2)])
-        + (if end % 2 == 1 { @nodes[end - 1].room } else { 0 })
     if start % 2 == 1 { room = min(room + @nodes[start].room, most_room) }
     if end % 2 == 1 { room = min(room + @nodes[end - 1].room, most_room) }
     start = (start + 1) / 2

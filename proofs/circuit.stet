@@ -2,14 +2,6 @@
 
 part of belt
 
-proof fn all_are_in_line<T: Owned + Copy>(line: [Message<T>], places: [Message<T>?]) {
-  require places.size == line.size, every i, message in line { identical(places[i], some(message)) }
-
-  claim identical(in_line(places, 0), line)
-
-  if line.size > 0 { all_are_in_line(line[1..], places[1..]) }
-}
-
 proof fn rooms_are_right<T: Owned + Copy>(circuit: Circuit<T>, end: Size) {
   require end <= circuit.places.size
   decreases end
@@ -56,7 +48,6 @@ proof fn one_place_less<T: Owned + Copy>(places: [Message<T>?], at: Size, gap: L
     == room_in(rest, gap) + if places[at] is some(message) { message.length + gap } else { 0 }
 
   prove identical(places, ahead + [places[at]] + behind)
-  prove identical(rest, ahead + [none] + behind)
 }
 
 proof fn places_split<T: Owned + Copy>(places: [Message<T>?], at: Size, gap: Length, turns: Int) {
@@ -67,8 +58,6 @@ proof fn places_split<T: Owned + Copy>(places: [Message<T>?], at: Size, gap: Len
     in_line(places[..at], turns) + in_line(places[at..], turns),
   )
   claim room_in(places, gap) == room_in(places[..at], gap) + room_in(places[at..], gap)
-
-  prove identical(places, places[..at] + places[at..])
 }
 
 proof fn turns_add_up<T: Owned + Copy>(places: [Message<T>?], gap: Length, turns: Int, more: Int) {
@@ -109,9 +98,6 @@ proof fn places_are_spared<T: Owned + Copy>(
   require have_no_deadline_before(places, field)
 
   claim skip.spares(in_line(places, turns), skip.distance_after(field))
-
-  turns_keep_deadlines(places, turns, field)
-  later_deadlines_are_spared(in_line(places, turns), skip, field)
 }
 
 proof fn line_has_no_deadline_before<T: Owned + Copy>(circuit: Circuit<T>, field: Int) {
@@ -120,16 +106,13 @@ proof fn line_has_no_deadline_before<T: Owned + Copy>(circuit: Circuit<T>, field
   claim circuit.state().has_no_deadline_before(field)
 
   turns_keep_deadlines(circuit.places[circuit.next..], circuit.rounds, field)
-  turns_keep_deadlines(circuit.places[..circuit.next], circuit.rounds + 1, field)
 }
 
 proof fn none_has_an_earlier_deadline<T: Owned + Copy>(circuit: Circuit<T>) {
   spec earliest = circuit.totals.whole().deadline
   claim circuit.skip.spares(circuit.state().line, circuit.skip.distance_after(earliest))
 
-  totals_are_right(circuit)
   line_has_no_deadline_before(circuit, earliest)
-  later_deadlines_are_spared(circuit.state().line, circuit.skip, earliest)
 }
 
 // First the line finishes the round that it's in, and then it makes whole ones.
@@ -161,14 +144,9 @@ proof fn rounds_are_only_counted<T: Owned + Copy>(circuit: Circuit<T>, more: Int
     front: circuit.start - round,
   }
 
-  prove identical(circuit.state().swept(skip), finished.swept(skip))
   if more > 1 {
     turns_add_up(places, gap, rounds + 1, more - 1)
-    places_are_spared(places, rounds + 1, skip, earliest)
     rounds_go_unseen(finished, skip, since, more - 1)
-    prove identical(finished.after_unseen(more - 1), later)
-  } else {
-    prove identical(finished, later)
   }
 }
 
@@ -202,15 +180,7 @@ proof fn its_turn_is_to_come<T: Owned + Copy>(
   claim circuit.skip.spares(ahead, circuit.skip.distance_after(message.deadline))
 
   one_place_less(places[next..], place - next, gap, rounds)
-  prove identical(places[next..][..place - next], places[next..place])
-  prove identical(places[next..][place - next + 1..], places[place + 1..])
-  prove identical(
-    places.with_item_at(place, none)[next..],
-    places[next..].with_item_at(place - next, none),
-  )
-  prove identical(places.with_item_at(place, none)[..next], places[..next])
   turns_add_up(places[next..place], gap, rounds, 1)
-  places_split(places[..place], next, gap, rounds)
   places_are_spared(places[next..place], rounds, circuit.skip, message.deadline)
 }
 

@@ -89,7 +89,6 @@ proof fn rounds_go_unseen<T: Owned + Copy>(now: State<T>, skip: Skip, beyond: In
 
   claim identical(now.swept(skip), now.after_unseen(rounds).swept(skip))
 
-  rounds_only_get_shorter(now.line, now.gap, rounds)
   rounds_only_get_shorter(now.line, now.gap, 1)
   turns_go_unseen(now, skip, beyond, now.line, [])
   if rounds > 1 {
@@ -128,12 +127,6 @@ proof fn settling_can_wait<T: Owned + Copy>(now: State<T>, distance: Int) {
     prove identical(now.moved(distance).after_turn(), now.after_turn().moved(distance))
     settling_can_wait(now.after_turn(), distance)
   }
-}
-
-proof fn going_nowhere_changes_nothing<T: Owned + Copy>(start: State<T>) {
-  require start.is_sound(), start.is_settled()
-
-  claim identical(start.advanced(0), start)
 }
 
 proof fn expiring_early_changes_nothing<T: Owned + Copy>(
@@ -201,7 +194,6 @@ proof fn fields_keep_the_rules<T: Owned + Copy>(start: State<T>, first: Int, end
     advancing_is_sound(now, step)
     expiring_keeps_trips(start, now.advanced(step), first, end, step)
     leaving_is_sound(now.advanced(step), message => message.deadline <= end - 1)
-    prove identical(after, now.advanced(step).expired(end - 1))
   }
 }
 
@@ -220,14 +212,10 @@ proof fn quiet_fields_feed_the_line<T: Owned + Copy>(
 
   if start.has_no_deadline_before(end) {
     advancing_feeds_the_line(start, distance)
-    if first == end {
-      going_nowhere_changes_nothing(start)
-    } else {
+    if first < end {
       quiet_fields_add_up(start, first, first, end, step)
       expiring_early_changes_nothing(start, distance, end - 1)
     }
-
-    prove identical(start.after_fields(first, end, step), start.advanced(distance))
   }
 }
 

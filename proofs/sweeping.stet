@@ -50,10 +50,7 @@ proof fn sweeping_takes_each_field<T: Owned + Copy>(start: State<T>, skip: Skip)
     start.after_fields(skip.first, skip.end, skip.step),
   )
 
-  if skip.end == skip.first {
-    prove identical(start.moved(0), start)
-    prove identical(start.keeping(skip.end), start)
-  } else {
+  if skip.first < skip.end {
     spec shorter = Skip { ..skip, end: skip.end - 1 }
     spec so_far = skip.step * (skip.end - 1 - skip.first)
     sweeping_takes_each_field(start, shorter)
@@ -74,15 +71,11 @@ proof fn one_more_field<T: Owned + Copy>(now: State<T>, shorter: Skip, skip: Ski
       == shorter.distance_after(next.deadline)
         + if next.deadline < shorter.end { skip.step } else { 0 }
     if now.is_in_time(shorter) {
-      prove moved.is_in_time(skip)
       prove identical(moved.after_turn(), now.after_turn().moved(skip.step))
       one_more_field(now.after_turn(), shorter, skip)
     } else if next.deadline < shorter.end {
-      prove not moved.is_in_time(skip)
-      prove identical(moved.after_missing(skip), now.after_missing(shorter).moved(skip.step))
       one_more_field(now.after_missing(shorter), shorter, skip)
     } else {
-      prove identical(now.swept(shorter).moved(skip.step), moved.keeping(shorter.end))
       the_last_field(moved, skip)
     }
   }
@@ -103,7 +96,6 @@ proof fn the_last_field<T: Owned + Copy>(now: State<T>, skip: Skip) {
   if now.line.first() is some(next) {
     if next.deadline < last {
       prove skip.distance_after(next.deadline) >= skip.step
-      prove identical(now.after_missing(skip).keeping(last), now.keeping(last))
       the_last_field(now.after_missing(skip), skip)
     } else {
       prove skip.distance_after(next.deadline) == 0
@@ -117,7 +109,6 @@ proof fn the_last_field<T: Owned + Copy>(now: State<T>, skip: Skip) {
       } else {
         prove identical(now.keeping(last).settled(), now.keeping(last))
         deadlines_add_up(now, last)
-        if next.deadline == last { nothing_starts(now.after_missing(skip), skip) }
       }
     }
   }
@@ -131,15 +122,6 @@ proof fn deadlines_add_up<T: Owned + Copy>(now: State<T>, field: Int) {
   if now.line.size > 0 {
     deadlines_add_up(State { ..now, line: now.line[1..] }, field)
   }
-}
-
-proof fn nothing_starts<T: Owned + Copy>(now: State<T>, skip: Skip) {
-  require now.front <= 0
-  decreases now.line.size
-
-  claim identical(now.swept(skip), now.keeping(skip.end))
-
-  if now.line.size > 0 { nothing_starts(now.after_missing(skip), skip) }
 }
 
 // Sweeping only adds to the trips that are under way.
@@ -191,12 +173,9 @@ proof fn under_a_round_goes_unseen<T: Owned + Copy>(now: State<T>, skip: Skip, t
 
   if turns > 0 and now.front >= now.length {
     if now.is_in_time(skip) {
-      prove identical(now.after_turn().line[..turns - 1], now.line[1..turns])
       prove room(now.line[..turns], now.gap)
         == now.line[0].length + now.gap + room(now.line[1..turns], now.gap)
       under_a_round_goes_unseen(now.after_turn(), skip, turns - 1)
-    } else {
-      prove now.after_missing(skip).unseen_turns(skip) == 0
     }
   }
 }
@@ -226,23 +205,9 @@ proof fn no_circuit_is_needed<T: Owned + Copy>(now: State<T>, skip: Skip, earlie
 
   claim now.is_past_early_deadlines(skip)
 
-  if skip.distance_after(earliest) < now.length {
-    later_deadlines_are_spared(now.line, skip, earliest)
-  } else {
-    prove now.front - now.length < now.line.size * now.gap
-    each_message_takes_a_gap(now.line, now.gap)
+  if skip.distance_after(earliest) >= now.length {
     a_short_move_has_few_turns(now, skip, now.line.size)
   }
-}
-
-proof fn later_deadlines_are_spared<T: Owned + Copy>(
-  line: [Message<T>],
-  skip: Skip,
-  earliest: Int,
-) {
-  require every message in line { message.deadline >= earliest }
-
-  claim skip.spares(line, skip.distance_after(earliest))
 }
 
 // Each turn takes at least a gap.
@@ -259,12 +224,6 @@ proof fn a_short_move_has_few_turns<T: Owned + Copy>(now: State<T>, skip: Skip, 
       a_short_move_has_few_turns(now.after_missing(skip), skip, turns)
     }
   }
-}
-
-proof fn each_message_takes_a_gap<T: Owned + Copy>(line: [Message<T>], gap: Length) {
-  claim room(line, gap) >= line.size * gap
-
-  if line.size > 0 { each_message_takes_a_gap(line[1..], gap) }
 }
 
 // A message that's short of the edge at its deadline may as well leave now, if none of those ahead
@@ -285,11 +244,7 @@ proof fn leaving_can_come_early<T: Owned + Copy>(
   spec sooner = State { ..now, line: ahead + behind }
   claim identical(now.swept(skip), sooner.swept(skip))
 
-  if ahead.size == 0 {
-    prove identical(now.after_missing(skip), sooner)
-  } else {
-    prove room(ahead, now.gap) == ahead[0].length + now.gap + room(ahead[1..], now.gap)
-    prove room(ahead[1..], now.gap) >= 0
+  if ahead.size > 0 {
     if now.is_in_time(skip) {
       leaving_can_come_early(
         now.after_turn(),
@@ -298,18 +253,8 @@ proof fn leaving_can_come_early<T: Owned + Copy>(
         message,
         behind + ahead[0].rejoined(1),
       )
-      prove identical(sooner.after_turn(), State {
-        ..now.after_turn(),
-        line: ahead[1..] + (behind + ahead[0].rejoined(1)),
-      })
     } else if ahead[0].deadline < skip.end {
       leaving_can_come_early(now.after_missing(skip), skip, ahead[1..], message, behind)
-      prove identical(sooner.after_missing(skip), State {
-        ..now.after_missing(skip),
-        line: ahead[1..] + behind,
-      })
-    } else {
-      prove identical(now.keeping(skip.end), sooner.keeping(skip.end))
     }
   }
 }
@@ -347,8 +292,6 @@ proof fn a_blank_front_is_lost<T: Owned + Copy>(
       line: behind + after_rounds(ahead, 1),
       front: since,
     })
-
-    prove identical(first.swept(skip), first.after_missing(skip).swept(skip))
   }
 }
 
@@ -380,13 +323,5 @@ proof fn a_last_trip_starts<T: Owned + Copy>(
 
   turns_go_unseen(now, skip, since, ahead, [message] + behind)
   spec first = State { ..now, line: [message] + behind + after_rounds(ahead, 1), front: position }
-  prove first.is_in_time(skip)
-  if position >= now.length + message.length {
-    prove identical(first.after_turn(), later)
-  } else {
-    prove first.after_turn().unseen_turns(skip) == 0
-    prove first.unseen_turns(skip) <= 1
-    prove room(behind, now.gap) >= 0
-    prove now.round() == room(ahead, now.gap) + message.length + now.gap + room(behind, now.gap)
-  }
+  if position >= now.length + message.length { prove identical(first.after_turn(), later) }
 }

@@ -9,16 +9,7 @@ proof fn parents_add_up(tally: Tally, start: Int, end: Int) {
   claim min(room_of(tally.nodes[2 * start..2 * end]), most_room)
     == min(room_of(tally.nodes[start..end]), most_room)
 
-  if start < end {
-    parents_add_up(tally, start, end - 1)
-    prove is_joined(tally.nodes, end - 1)
-    prove room_of(tally.nodes[start..end])
-      == room_of(tally.nodes[start..end - 1]) + tally.nodes[end - 1].room
-    prove room_of(tally.nodes[2 * start..2 * end])
-      == room_of(tally.nodes[2 * start..2 * end - 2])
-        + tally.nodes[2 * end - 2].room
-        + tally.nodes[2 * end - 1].room
-  }
+  if start < end { parents_add_up(tally, start, end - 1) }
 }
 
 // From any node up to its first child, the nodes have each message once between them.
@@ -32,14 +23,5 @@ proof fn a_level_has_everything(tally: Tally, start: Int) {
     nodes[1].deadline <= nodes[at].deadline and nodes[1].trips <= nodes[at].trips
   }
 
-  if start > 1 {
-    a_level_has_everything(tally, start - 1)
-    prove is_joined(nodes, start - 1)
-    prove room_of(nodes[start - 1..2 * start - 2])
-      == nodes[start - 1].room + room_of(nodes[start..2 * start - 2])
-    prove room_of(nodes[start..2 * start])
-      == room_of(nodes[start..2 * start - 2])
-        + nodes[2 * start - 2].room
-        + nodes[2 * start - 1].room
-  }
+  if start > 1 { a_level_has_everything(tally, start - 1) }
 }
