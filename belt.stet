@@ -33,8 +33,7 @@ pub data Message<T: Owned + Copy> {
   content: T,
 } where lead <= length
 
-// Returns the message as it rejoins the line after that many trips, or none if it has made its
-// last.
+// Returns the message as it's in line after that many trips, or none if it has made its last.
 fn Message.after_trips(take self, count: Ticks) -> Message<T>? {
   require count >= 0
 
@@ -124,7 +123,7 @@ pub fn Belt.position(self, id: Int) -> Ticks? {
 }
 
 // Lets `count` fields go by, starting with the one numbered `first`, and moves by `step` in each.
-// The cost depends on what's on the belt, and not on the distance or the deadlines.
+// The cost depends on what's on the belt, and not on the distance.
 //
 // It makes the whole move at once, and then works out who started a trip on the way.
 pub fn Belt.pass_fields(edit self, first: Size, count: u32, step: Ticks) {

@@ -2,6 +2,9 @@
 
 part of belt
 
+// A round is at least a tick long, so no skip has more than this.
+type RoundCount = Ticks where 0 <= it <= 1 << 102
+
 // A line whose messages stay in their places while it goes around. Every trip that it starts will
 // have left the lane by the skip's end, so it only counts them.
 type Circuit<T: Owned + Copy> {
@@ -12,7 +15,7 @@ type Circuit<T: Owned + Copy> {
   places: List<Message<T>?>,
   totals: Tally,
   // Every message has had this many turns, and those before the place `next` have had one more.
-  rounds: Ticks = 0,
+  rounds: RoundCount = 0,
   next: Size = 0,
   // Where this round starts, after the skip's whole move.
   start: Ticks,
@@ -21,7 +24,7 @@ type Circuit<T: Owned + Copy> {
   claim every i, place in @places { @totals.items()[i] == summary(place, @gap) }
   claim have_no_deadline_before(@places, @skip.first)
   claim have_trips(@places, if @next > 0 { @rounds + 1 } else { @rounds })
-  claim @rounds >= 0 and @start + @rounds <= 1 << 101 and @state().front >= -(1 << 101)
+  claim @start + @rounds <= 1 << 101 and @state().front >= -(1 << 101)
 
 fn Circuit.new(
   take line: Deque<Message<T>>,
@@ -58,7 +61,13 @@ fn Circuit.pass_deadlines(edit self) {
     decreases @messages_left()
 
     @go_around()
-    if @has_spent_message() { @remove_spent_message() } else if not @expire_next() { return }
+    if @has_spent_message() {
+      @remove_spent_message()
+      continue
+    }
+
+    is_removed = @expire_next()
+    if not is_removed { return }
   }
 
   proof none_has_an_earlier_deadline(self)

@@ -133,6 +133,12 @@ fn use_longest_sides() {
       lane = screen.add_lane(motion, Area { ..whole, width, height }, :per_field(65_534.5))
       _ = screen.add(lane, font.prepare("A"), repeats: true)
       check(draws_ink(edit screen) and draws_ink(edit screen), "both fields are drawn")
+
+      var frame = List.filled(width * height, Pixel(0))
+      screen.skip_fields(4_294_967_295)
+      screen.draw_frame(edit frame)
+      check(screen.fields_elapsed == 4_294_967_300, "a frame starts with its first field")
+      check(frame.any(pixel => pixel != 0), "the frame is drawn")
     }
   }
 }
