@@ -12,7 +12,7 @@ None.
 6. Messages slide in from the edge, in order, and never run into each other.
 7. A reused strip looks just like a freshly prepared one.
 8. A waiting message gets on the air in its turn, unless it's withdrawn, its deadline goes by, or its lane is cleared or held still. Only sending next and correcting may put that turn off.
-9. No font, text, lane or speed can make drawing panic, and no speed or skip can make it hang.
+9. No font, text, lane or speed can make drawing panic, and no speed or skip can make it hang. With 100,000 messages, a skip takes 5 seconds at most, whatever their deadlines and trips.
 10. No trip starts in words that have been replaced, after its message's deadline, or beyond its number of trips.
 11. No edit or deadline moves, changes or removes a copy that's on the screen.
 12. Skipping fields leaves every message just as drawing them would.
