@@ -397,6 +397,15 @@ pub proof fn waits_its_turn<T: Owned + Copy>(belt: Belt<T>, turn: Size) {
   neighbors_are_a_gap_apart(belt.waiting.items(), turn, belt.gap)
 }
 
+// When a field's deadlines go by, nothing that stays in line is further back for it.
+pub proof fn deadlines_delay_nobody<T: Owned + Copy>(belt: Belt<T>, step: Length, field: Int) {
+  spec moved = belt.state().advanced(step)
+  claim belt.state().after_fields(field, field + 1, step).delays_nobody(moved)
+
+  advancing_is_sound(belt.state(), step)
+  leaving_is_sound(moved, message => message.deadline <= field)
+}
+
 // Claims are written in these terms, and those of belt_state.stet.
 
 // It has no messages, and the next one starts from the edge.

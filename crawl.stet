@@ -481,7 +481,9 @@ spec fn Screen.holds_a_frame(self, before: Screen) -> Bool {
   (first, second) = if @format.first_field is :top { (@top, @bottom) } else { (@bottom, @top) }
   fields = @fields_elapsed - before.fields_elapsed
   shows(second, @lanes) and @is_after_fields(before, fields) and any earlier: Screen {
-    shows(first, earlier.lanes) and earlier.is_after_fields(before, fields - 1)
+    shows(first, earlier.lanes)
+      and earlier.is_after_fields(before, fields - 1)
+      and every i, its in before.lanes { earlier.lanes[i].has_same_layout(its) }
   }
 }
 
