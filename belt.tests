@@ -13,7 +13,13 @@ fn belt_of(messages: [Message<Bool>]) -> Belt<Bool> {
   belt
 }
 
-fn Belt.advance(edit self, distance: Int) { @pass_fields(0, 1, distance) }
+// Moves the belt that far in one field. A field's number only matters to deadlines, so a belt that
+// has none can be given field 0 every time.
+fn Belt.move_by(edit self, distance: Int) {
+  require @waiting.all(each => each.deadline == no_deadline)
+
+  @pass_fields(0, 1, distance)
+}
 
 fn Belt.positions(self) -> List<(Int, Int)> {
   @trips.map(trip => (trip.message.id, Int(trip.travelled)))
@@ -21,52 +27,52 @@ fn Belt.positions(self) -> List<(Int, Int)> {
 
 test "messages cross in order, a gap apart, and leave when their tails do" {
   var belt = belt_of([message(1, 20), message(2, 30)])
-  belt.advance(25)
+  belt.move_by(25)
   expect belt.positions() == [(1, 25)] and belt.is_waiting(2)
-  belt.advance(94)
+  belt.move_by(94)
   expect belt.positions() == [(1, 119), (2, 94)]
-  belt.advance(1)
+  belt.move_by(1)
   expect belt.positions() == [(2, 95)] and belt.position(1) is none
 }
 
 test "a message added to an idle belt starts from the edge" {
   var belt = belt_of([])
-  belt.advance(1000)
+  belt.move_by(1000)
   belt.add(message(1, 20))
-  belt.advance(3)
+  belt.move_by(3)
   expect belt.position(1) == 3
 }
 
 test "a message added just behind another keeps its distance" {
   var belt = belt_of([message(1, 20)])
-  belt.advance(22)
+  belt.move_by(22)
   belt.add(message(2, 20))
-  belt.advance(4)
+  belt.move_by(4)
   expect belt.positions() == [(1, 26), (2, 1)]
 }
 
 test "a message is waiting until its blank front has passed the edge" {
   var belt = belt_of([message(1, 20, lead: 8)])
-  belt.advance(8)
+  belt.move_by(8)
   expect belt.is_waiting(1) and belt.position(1) is none
-  belt.advance(1)
+  belt.move_by(1)
   expect not belt.is_waiting(1) and belt.position(1) == 9
 }
 
 test "a message that repeats goes to the back of the line as it enters" {
   var belt = belt_of([message(1, 20, trips: none), message(2, 10)])
-  belt.advance(70)
+  belt.move_by(70)
   expect belt.positions() == [(1, 70), (2, 45), (1, 30), (1, 5)]
 }
 
 test "a message rejoins the line until it has started its trips" {
   var belt = belt_of([message(1, 20, trips: 3), message(2, 10, trips: 2)])
-  belt.advance(110)
+  belt.move_by(110)
   expect belt.positions() == [(1, 110), (2, 85), (1, 70), (2, 45), (1, 30)]
   expect belt.waiting.is_empty()
 }
 
-test "one long advance equals many short ones" (
+test "one long move equals many short ones" (
   shapes: List<(u8, u8, FewTrips?)>,
   distances: List<u8>,
 ) {
@@ -76,8 +82,8 @@ test "one long advance equals many short ones" (
   })
 
   var stepped = belt_of(messages), jumped = belt_of(messages)
-  for distance in distances { stepped.advance(distance) }
-  jumped.advance(distances.sum(distance => Int(distance)))
+  for distance in distances { stepped.move_by(distance) }
+  jumped.move_by(distances.sum(distance => Int(distance)))
   expect stepped == jumped
 }
 
@@ -95,45 +101,45 @@ test "a leap of many rounds equals going a tick at a time" (
   })
 
   var stepped = belt_of(messages)
-  stepped.advance(start)
+  stepped.move_by(start)
   var leaped = copy stepped
   distance = 4 * Int(rest)
-  leaped.advance(distance)
-  for _ in 0..distance { stepped.advance(1) }
+  leaped.move_by(distance)
+  for _ in 0..distance { stepped.move_by(1) }
   expect leaped == stepped
 }
 
 test "a withdrawn message that's waiting leaves no hole" {
   var belt = belt_of([message(1, 20), message(2, 30), message(3, 10)])
-  belt.advance(10)
+  belt.move_by(10)
   belt.withdraw(2)
-  belt.advance(50)
+  belt.move_by(50)
   expect belt.positions() == [(1, 60), (3, 35)] and not belt.is_waiting(2)
 }
 
 test "a withdrawn message that's visible finishes its trips, and starts no more" {
   var belt = belt_of([message(1, 20, trips: none)])
-  belt.advance(30)
+  belt.move_by(30)
   belt.withdraw(1)
-  belt.advance(89)
+  belt.move_by(89)
   expect belt.positions() == [(1, 119), (1, 94)]
-  belt.advance(26)
+  belt.move_by(26)
   expect belt.positions() == []
 }
 
 test "a message doesn't jump in when a blank front is withdrawn ahead of it" {
   var belt = belt_of([message(1, 20, lead: 15), message(2, 20)])
-  belt.advance(12)
+  belt.move_by(12)
   belt.withdraw(1)
-  belt.advance(1)
+  belt.move_by(1)
   expect belt.positions() == [(2, 1)]
 }
 
 test "withdrawing a message further back doesn't disturb the first" {
   var belt = belt_of([message(1, 20, lead: 15), message(2, 20)])
-  belt.advance(12)
+  belt.move_by(12)
   belt.withdraw(2)
-  belt.advance(4)
+  belt.move_by(4)
   expect belt.positions() == [(1, 16)]
 }
 

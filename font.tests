@@ -61,10 +61,14 @@ test "a text with too many lines is refused before it fills the memory" {
   }) fails TextError.too_large
 }
 
-type Few = Int where 0 <= it < 4
+type UpToThree = Int where 0 <= it < 4
 type Doublings = Int where 0 <= it <= 17
 
-test "any text takes a few times the limit at most" (height: Few, width: Few, lines: Doublings) {
+test "any text takes a few times the limit at most" (
+  height: UpToThree,
+  width: UpToThree,
+  lines: Doublings,
+) {
   limit = 1 << 16
   text = "{" ".repeat(width)}{each("\n", "\r\n")}".repeat(1 << lines)
   is_accepted = tasks.isolated(limits: tasks.Limits { memory: text.size + 16 * limit }, () => {
@@ -109,9 +113,7 @@ test "a strip's pixels count toward the cache's limit" {
   expect font.strips_drawn == 2
 }
 
-type Pick = Int where 0 <= it < 4
-
-test "a reused strip is the same as a fresh one" (calls: List<(Pick, Align)>) {
+test "a reused strip is the same as a fresh one" (calls: List<(UpToThree, Align)>) {
   texts = ["a", "a\nbb", "a\nbj", ""]
   var font = small_font(FontLimits { cache_bytes: each(0, 800, 1 << 20) })
   for (pick, align) in calls {
@@ -168,9 +170,9 @@ test "a strip has room for overhangs on both sides, in one line or in two" {
 type Overhang = Int where -12 <= it <= 12
 
 // Each line has some spaces, a dot that's some way from its pen, and some more spaces.
-type Lines = List<(Few, Overhang, Few)> where 1 <= it.size <= 6
+type Lines = List<(UpToThree, Overhang, UpToThree)> where 1 <= it.size <= 6
 
-fn set_dots(lines: [(Few, Overhang, Few)], align: Align) -> (Int, List<List<Int>>) {
+fn set_dots(lines: [(UpToThree, Overhang, UpToThree)], align: Align) -> (Int, List<List<Int>>) {
   var glyphs = Map.of_pairs([(' ', Glyph { width: 0, height: 0, coverage: [], advance: 3 })])
   var text = ""
   for index, (before, left, after) in lines {

@@ -47,10 +47,10 @@ test "messages that are booked again keep their trips, deadlines, words and colo
   expect moving.band() == undisturbed.band()
 }
 
-type Few = Int where 1 <= it <= 5
+type OneToFive = Int where 1 <= it <= 5
 
 // A message's number of dashes, its color, whether it repeats, its trips and its deadline.
-type Messages = List<(Few, Color, Bool, Few?, u8?)> where it.size <= 6
+type Messages = List<(OneToFive, Color, Bool, OneToFive?, u8?)> where it.size <= 6
 
 test "booking any line again gives the same line" (messages: Messages, fields: u8, later: u8) {
   var ticker = Ticker.new()

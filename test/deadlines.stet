@@ -1,7 +1,10 @@
-// Times skips past 100,000 deadlines in a built program.
+// Takes lines of 100,000 messages past their deadlines in a built program, and times the skips.
 
-import crawl { Area, Font, Glyph, Pace, Screen, Strip, TripCount }
+import crawl { Area, Pace, Screen, TripCount }
 import random
+import ../demo/letters
+import ../tests/checks { check, draws_ink }
+import ../tests/samples { dot }
 
 const count = 100_000
 const longest_skip = 4_294_967_295
@@ -11,20 +14,7 @@ fn main() {
   outlast_the_others(1, 180_000, 10, 126)
   outlast_the_others(1000, longest_skip, 10, 131)
   outlast_the_others(1000, longest_skip, 1_000_000, 97)
-}
-
-fn check(is_true: Bool, what: Str) {
-  if is_true { return }
-  Log.line("expected that {what}")
-  panic("a check failed")
-}
-
-// Returns a strip that has one dot, after `blank` columns.
-fn strip(width: Int, blank: Int = 0) -> Frozen<Strip> {
-  dot = Glyph { width: 1, height: 1, coverage: [255], advance: 1 }
-  space = Glyph { width: 0, height: 0, coverage: [], advance: 1 }
-  var font = Font.new(1, Map.of_pairs([('.', dot), (' ', space)]))
-  font.prepare("{" ".repeat(blank)}.{" ".repeat(width - blank - 1)}")
+  miss_deadlines()
 }
 
 fn skip_in_time(edit screen: Screen, fields: u32, what: Str) {
@@ -39,18 +29,39 @@ fn outlast_the_others(spacing: Int, fields: u32, pace: Pace, position: Int) {
   var screen = Screen.new(crawl.hd_1080i50)
   band = Area { left: 0, top: 0, width: 100, height: 3 }
   ticker = screen.add_lane(:crawl, band, :per_field(pace), gap: 10)
-  headline = strip(40)
+  headline = dot(40)
   others = List.filled_by(count, n => {
     screen.add(ticker, headline, repeats: true, deadline: spacing * (n + 1))
   })
 
-  last = screen.add(ticker, strip(47), repeats: true)
+  last = screen.add(ticker, dot(47), repeats: true)
   skip_in_time(edit screen, fields, "deadlines {spacing} apart")
   check(screen.order(ticker).map(entry => entry.message) == [last], "only the last is in line")
   check(others.all(id => screen.status(id) == :gone), "the others are gone")
 
   exact = crawl.Distance { pixels: position, numerator: 0, denominator: 1 }
   check(screen.position(last) == exact, "the last is at {position}")
+}
+
+fn miss_deadlines() {
+  var screen = Screen.new(crawl.hd_1080i59_94), font = letters.block_font(5)
+  whole = Area { left: 0, top: 0, width: 1920, height: 1080 }
+  ticker = screen.add_lane(:crawl, whole, :per_field(2.4), gap: 30)
+  for n in 0..count {
+    // Most share one deadline, and the rest each have their own.
+    deadline = if n < 95_000 { 200_000 } else { (n - 94_999) * 800_000 }
+    _ = screen.add(ticker, font.prepare("ITEM 10"), repeats: true, deadline: deadline)
+  }
+
+  screen.skip_fields(200_000)
+  check(screen.order(ticker).size == count, "no deadline has gone by")
+  check(draws_ink(edit screen) and screen.order(ticker).size == 5000, "one field ends most of them")
+  screen.skip_fields(4_000_000_000 - 200_001)
+  check(screen.order(ticker).size == 1, "only the last is left for the field of its deadline")
+  check(
+    draws_ink(edit screen) and screen.order(ticker).is_empty(),
+    "the last one has left the line",
+  )
 }
 
 fn pick(edit rng: random.Rng, choices: [Int]) -> Int { choices[rng.below(choices.size)] }
@@ -73,7 +84,7 @@ fn skip_any_line(seed: Int) {
     else => {}
   }
 
-  strips = [strip(1), strip(40, blank: 30), strip(1_000_000)]
+  strips = [dot(1), dot(40, blank: 30), dot(1_000_000)]
   (kinds, most_trips) = (rng.below(3) + 1, pick(edit rng, [3, count, 1_000_000_000]))
   for deadline in deadlines {
     trips: TripCount? = if rng.below(3) == 0 { none } else { rng.below(most_trips) + 1 }

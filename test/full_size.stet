@@ -2,6 +2,7 @@
 
 import crawl { Area, Color, Motion, Speed }
 import ../demo/letters
+import ../tests/checks { check }
 import ../tests/twins { Twins }
 import ../tests/viewer
 
@@ -15,10 +16,6 @@ fn main() {
       watch_alphabet(format, motion, 2, :per_field(2.375))
     }
   }
-}
-
-fn check(is_true: Bool, what: Str) {
-  if not is_true { panic("expected that {what}") }
 }
 
 // Credits roll through two tickers, which change on the air. Each field that's drawn is compared

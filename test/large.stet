@@ -1,7 +1,8 @@
-// Runs the largest inputs through a built program.
+// Runs the largest inputs through a built program. Skips past deadlines are in deadlines.stet.
 
 import crawl { Area, InLine, Pixel, Screen }
 import ../demo/letters
+import ../tests/checks { check, draws_ink }
 
 const format = crawl.hd_1080i59_94
 const whole = Area { left: 0, top: 0, width: 1920, height: 1080 }
@@ -11,20 +12,8 @@ fn main() {
   run_long_line()
   edit_long_line()
   run_out_of_trips()
-  miss_deadlines()
   clear_long_line()
   use_longest_sides()
-}
-
-fn check(is_true: Bool, what: Str) {
-  if not is_true { panic("expected that {what}") }
-}
-
-fn draws_ink(edit screen: Screen) -> Bool {
-  parity = screen.draw_field()
-  var frame = List.filled(screen.format.width * screen.format.height, Pixel(0))
-  screen.field(parity).mix_over(edit frame)
-  frame.any(pixel => pixel != 0)
 }
 
 // The default limit of 256 MiB has room for 2,518 lines as wide as the screen.
@@ -88,26 +77,6 @@ fn run_out_of_trips() {
   check(left.sum() == 4000 and left.size == 3, "three headlines have one field's trips left")
   check(draws_ink(edit screen) and screen.order(ticker).is_empty(), "the last trip starts on time")
   check(screen.position(ids[99_999]) is not none, "the last headline is on the screen")
-}
-
-fn miss_deadlines() {
-  var screen = Screen.new(format), font = letters.block_font(5)
-  ticker = screen.add_lane(:crawl, whole, :per_field(2.4), gap: 30)
-  for n in 0..100_000 {
-    // Most share one deadline, and the rest each have their own.
-    deadline = if n < 95_000 { 200_000 } else { (n - 94_999) * 800_000 }
-    _ = screen.add(ticker, font.prepare("ITEM 10"), repeats: true, deadline: deadline)
-  }
-
-  screen.skip_fields(200_000)
-  check(screen.order(ticker).size == 100_000, "no deadline has gone by")
-  check(draws_ink(edit screen) and screen.order(ticker).size == 5000, "one field ends most of them")
-  screen.skip_fields(4_000_000_000 - 200_001)
-  check(screen.order(ticker).size == 1, "only the last is left for the field of its deadline")
-  check(
-    draws_ink(edit screen) and screen.order(ticker).is_empty(),
-    "the last one has left the line",
-  )
 }
 
 fn clear_long_line() {

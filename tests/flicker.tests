@@ -1,6 +1,7 @@
 // Measures the fields as a viewer sees them, with no knowledge of how they're filtered.
 
-import crawl { Area, Field, FieldRate, Font, Format, Glyph, Motion, Screen, Strip, Thousandths }
+import crawl { Area, Field, FieldRate, Format, Glyph, Motion, Screen, Thousandths }
+import ./samples { dot }
 import ./viewer
 
 const format = Format { width: 40, height: 40, rate: FieldRate { fields: 50 } }
@@ -18,12 +19,6 @@ fn measure(field: Field) -> (Int, F64, F64) {
   }
 
   (ink, F64(x) / F64(ink), F64(y) / F64(ink))
-}
-
-fn dot() -> Frozen<Strip> {
-  glyph = Glyph { width: 1, height: 1, coverage: [255], advance: 1 }
-  var font = Font.new(1, Map.of_pairs([('.', glyph)]))
-  font.prepare(".")
 }
 
 fn expect_steady_dot(motion: Motion, top: u16, pace: Pace) {

@@ -1,13 +1,13 @@
 // Makes whole frames as README.md shows, and plays them as a television would.
 
-import crawl { Area, Font, Format, Glyph, Parity, Pixel, Screen }
+import crawl { Area, Format, Parity, Pixel, Screen }
+import ./samples { Few, dot }
 
 // A crawl as wide as the screen, at 4 pixels a field, with a dot that's about to enter.
 fn screen_with_dot(format: Format) -> Screen {
-  dot = Glyph { width: 1, height: 1, coverage: [255], advance: 1 }
-  var screen = Screen.new(format), font = Font.new(1, Map.of_pairs([('.', dot)]))
+  var screen = Screen.new(format)
   band = Area { left: 0, top: 0, width: format.width, height: 3 }
-  _ = screen.add(screen.add_lane(:crawl, band, :per_field(4)), font.prepare("."))
+  _ = screen.add(screen.add_lane(:crawl, band, :per_field(4)), dot())
   screen
 }
 
@@ -38,8 +38,6 @@ test "a format that plays its bottom field first has the earlier instant there" 
   screen.skip_fields(1)
   expect play_frame(edit screen) == [708, 704] and screen.fields_elapsed == 4
 }
-
-type Few = Int where 0 <= it < 6
 
 // How many fields are skipped before a frame, and how many are then drawn by themselves.
 type Pauses = List<(Few, Few)> where it.size <= 12

@@ -2,12 +2,12 @@
 
 import crawl { FieldRate, Thousandths, TripCount }
 import random
+import ./samples { Few }
 import ./twins { Twins }
 
 const rate = FieldRate { fields: 7, seconds: 3 }
 const green = Color { red: 0, green: 255, blue: 0 }
 
-type Few = Int where 0 <= it < 6
 type Slow = Int where 0 <= it <= 9000
 
 // The first number of an `add`, an `add_limited`, a `clear` or a `set_speed` picks the lane.
