@@ -47,6 +47,27 @@ test "a character with no glyph is refused" {
   expect small_font().has_glyph('a') and not small_font().has_glyph('é')
 }
 
+// Both glyphs have one pixel at the pen and an advance of 10, but the picture of "w" is 15 wide.
+fn padded_font() -> Font {
+  dot = Glyph { width: 1, height: 1, coverage: [255], advance: 10 }
+  padded = Glyph { ..dot, width: 15, coverage: [u8(255)] + List.filled(14, u8(0)) }
+  Font.new(1, Map.of_pairs([('n', dot), ('w', padded)]))
+}
+
+test "a byte order mark is only dropped at the start, and a lone carriage return ends no line" {
+  var font = padded_font()
+  marked = font.prepare("\u{feff}n")
+  expect marked == font.prepare("n") and (marked.width, marked.height) == (10, 3)
+  expect font.prepare(each("n\u{feff}", "n\n\u{feff}n")) fails :no_glyph('\u{feff}')
+  expect font.prepare("n\rn") fails :no_glyph('\r')
+}
+
+test "a picture takes room even where it's blank" {
+  (text, width) = each(("w", 15), ("wn", 20), ("nw", 25))
+  var font = padded_font()
+  expect font.prepare(text).width == width
+}
+
 test "a strip can be as large as the limit, and no larger" {
   var font = small_font(FontLimits { strip_bytes: Int(strip_bytes(4, 2)) })
   expect font.prepare("aa") succeeds

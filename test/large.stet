@@ -1,6 +1,6 @@
 // Runs the largest inputs through a built program. Skips past deadlines are in deadlines.stet.
 
-import crawl { Area, InLine, Pixel, Screen }
+import crawl { Area, Font, Glyph, InLine, Pixel, Screen }
 import ../demo/letters
 import ../tests/checks { check, draws_ink }
 
@@ -9,6 +9,7 @@ const whole = Area { left: 0, top: 0, width: 1920, height: 1080 }
 
 fn main() {
   roll_largest_strip()
+  overflow_the_cache()
   run_long_line()
   edit_long_line()
   run_out_of_trips()
@@ -30,6 +31,18 @@ fn roll_largest_strip() {
   check(draws_ink(edit screen), "the last lines are drawn")
   screen.skip_fields(1079)
   check(screen.status(message) == :gone and not draws_ink(edit screen), "the roll ends on time")
+}
+
+// 700 lines of 1,920 by 55 are more than the default cache of 64 MiB holds.
+fn overflow_the_cache() {
+  glyph = Glyph { width: 1, height: 1, coverage: [255], advance: 1920 }
+  var font = Font.new(55, Map.of_pairs([('.', glyph)])), counts = List<Int>()
+  for lines in [1, 700, 700, 1] {
+    _ = font.prepare(".\n".repeat(lines))
+    counts.push(font.strips_drawn)
+  }
+
+  check(counts == [1, 2, 3, 3], "a strip that's too large for the cache pushes no other out")
 }
 
 // Each headline is 240 pixels long with its gap, so one enters every 100 fields.

@@ -39,6 +39,19 @@ test "a format that plays its bottom field first has the earlier instant there" 
   expect play_frame(edit screen) == [708, 704] and screen.fields_elapsed == 4
 }
 
+test "a frame is laid over the video" {
+  var screen = Screen.new(Format { ..crawl.sd_576i50, width: 6, height: 3 })
+  whole = Area { left: 0, top: 0, width: 6, height: 3 }
+  _ = screen.add(screen.add_lane(:crawl, whole, :per_field(1)), dot())
+
+  blue = Pixel(0xff00_00ff)
+  var frame = List.filled(6 * 3, blue)
+  screen.draw_frame(edit frame)
+  expect frame[..6] == [blue, blue, blue, blue, blue, 0xff40_40ff]
+  expect frame[6..12] == [blue, blue, blue, blue, 0xff80_80ff, blue]
+  expect frame[12..] == [blue, blue, blue, blue, blue, 0xff40_40ff]
+}
+
 // How many fields are skipped before a frame, and how many are then drawn by themselves.
 type Pauses = List<(Few, Few)> where it.size <= 12
 

@@ -80,6 +80,19 @@ test "a message that misses its deadline never appears" {
   expect show.picture() == ["white 60..20", "white 10..0"]
 }
 
+test "the field that a frame lets go by counts for trips and deadlines" {
+  (deadline, b_position, c_position) = each((5, some(30), none), (4, none, some(30)))
+  var show = Show.new(), frame = List.filled(100 * 100, crawl.Pixel(0))
+  show.add("A")
+  show.add("B", deadline: deadline)
+  show.add("C")
+  show.after(5)
+  show.screen.draw_frame(edit frame)
+  expect show.screen.fields_elapsed == 8
+  expect show.at('A') == 80 and show.at('B') == b_position and show.at('C') == c_position
+  expect if deadline == 5 { show.status('C') == :waiting } else { show.are_gone("B") }
+}
+
 test "deadlines go by in a lane that's held still" {
   var show = Show.new()
   show.screen.set_speed(show.lane, :per_field(0))
@@ -99,6 +112,25 @@ test "a deadline in a long skip is met, and takes no time" {
   show.screen.skip_fields(4_294_967_295)
   expect show.status('A') == :gone and show.at('B') == 90
   expect show.picture() == ["white 90..50", "white 40..0"]
+}
+
+test "a trip that started in time outlasts its deadline within one skip" {
+  var show = Show.new()
+  show.add("A", repeats: true, length: 400, deadline: 1000)
+  show.add("B", repeats: true)
+  show.after(1015)
+  expect show.at('A') == 490 and show.at('B') == 80 and show.order() == "B*"
+  show.after(1016)
+  expect show.are_gone("A") and show.at('B') == 90
+}
+
+test "trips run out and a deadline goes by in one skip" {
+  var show = Show.new()
+  show.add("A", trips: 3, deadline: 1_000_000)
+  show.add("B", repeats: true, length: 20, deadline: 30)
+  show.add("C", repeats: true, length: 60)
+  show.after(1000)
+  expect show.are_gone("AB") and show.at('C') == 130 and show.order() == "C*"
 }
 
 test "the message behind one that misses its deadline starts from the edge" {
