@@ -1,7 +1,10 @@
 // The order and the positions of one lane's messages, with no pixels.
 //
-// Messages wait in line outside the lane, and cross it one behind another, as on a conveyor belt. A
-// message's position is how far its front has travelled past the edge where it enters.
+// Messages wait in line outside the lane, and cross it one behind another, as on a conveyor belt.
+// - A message's position is how far its front has travelled past the edge where it enters.
+// - Its index is where it's kept in a list, such as the line.
+// - It has its turn when it comes to the front of the line and starts a trip.
+// - In a round, each message in line has one turn.
 
 part belt_state
 part circuit
@@ -11,13 +14,10 @@ part proofs/skipping
 part proofs/sweeping
 part proofs/circuit
 
-import ./motion { Length, Ticks }
+import ./motion { Length, Ticks, no_deadline }
 import ./tally { Summary, Tally }
 
 pub type TripCount = Int where 1 <= it <= 1_000_000_000
-
-// No screen gets as far as this field.
-pub const no_deadline: Int = Int.max_value()
 
 pub data Message<T: Owned + Copy> {
   id: Int,
@@ -345,7 +345,7 @@ pub fn Belt.send_next(edit self, id: Int) fails NotInLine {
     @state().has_sent_next((old self).state(), id)
   }
 
-  from = @turn_of(id)
+  from = @index_of(id)
   if @waiting[from].is_sent_next { return }
 
   to = find_where(@waiting, message => not message.is_sent_next)
@@ -356,23 +356,23 @@ pub fn Belt.send_next(edit self, id: Int) fails NotInLine {
   @waiting.insert(to, Message { ..message, is_sent_next: true })
 }
 
-// Gives the message that has this turn new words. Its trips that have started keep the old ones.
-pub fn Belt.correct(edit self, turn: Size, length: Length, lead: Length, take content: T) {
-  require turn < @waiting.size, lead <= length
+// Gives the message at this index new words. Its trips that have started keep the old ones.
+pub fn Belt.correct(edit self, index: Size, length: Length, lead: Length, take content: T) {
+  require index < @waiting.size, lead <= length
 
-  claim @state().has_corrected((old self).state(), turn)
-  claim @waiting.get(turn) is some(message)
+  claim @state().has_corrected((old self).state(), index)
+  claim @waiting.get(index) is some(message)
     and message.length == length
     and message.lead == lead
     and identical(message.content, old content)
 
   // Going back to the edge could keep a message that's often corrected from ever getting on.
-  if turn == 0 { @next_position = min(@next_position, lead) }
-  @waiting.set(turn, Message { ..@waiting[turn], length, lead, content })
+  if index == 0 { @next_position = min(@next_position, lead) }
+  @waiting.set(index, Message { ..@waiting[index], length, lead, content })
 }
 
 // Returns how many messages are ahead of this one in line.
-pub fn Belt.turn_of(self, id: Int) -> Size fails NotInLine {
+pub fn Belt.index_of(self, id: Int) -> Size fails NotInLine {
   find_where(@waiting, message => message.id == id) else fail NotInLine {}
 }
 
@@ -388,13 +388,14 @@ inline fn find_where<T: Owned + Copy>(
 }
 
 // Each waiting message is exactly the gap behind the tail of the one before, so they enter in turn.
-pub proof fn waits_its_turn<T: Owned + Copy>(belt: Belt<T>, turn: Size) {
-  require turn + 1 < belt.waiting.size
+pub proof fn waits_its_turn<T: Owned + Copy>(belt: Belt<T>, index: Size) {
+  require index + 1 < belt.waiting.size
 
-  spec (state, ahead) = (belt.state(), belt.waiting[turn])
-  claim state.place(belt.waiting[turn + 1].id) == state.place(ahead.id) - ahead.length - belt.gap
+  spec (state, ahead) = (belt.state(), belt.waiting[index])
+  claim state.position_in_line(belt.waiting[index + 1].id)
+    == state.position_in_line(ahead.id) - ahead.length - belt.gap
 
-  neighbors_are_a_gap_apart(belt.waiting.items(), turn, belt.gap)
+  neighbors_are_a_gap_apart(belt.waiting.items(), index, belt.gap)
 }
 
 // When a field's deadlines go by, nothing that stays in line is further back for it.

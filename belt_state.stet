@@ -189,7 +189,7 @@ pub spec fn State.is_at(self, message: Message<T>, position: Int) -> Bool {
 }
 
 spec fn State.is_in_line(self, message: Message<T>, position: Int) -> Bool {
-  @place(message.id) == position and any each in @line { identical(each, message) }
+  @position_in_line(message.id) == position and any each in @line { identical(each, message) }
 }
 
 // It's on a trip at that position, unless that's past the end of the lane. If that was its last
@@ -211,7 +211,7 @@ pub spec fn State.shows(self, message: Message<T>, position: Int) -> Bool {
 
 // The position of a waiting message. It's behind the first in line by the length and the gap of
 // each one that's ahead of it.
-pub spec fn State.place(self, id: Int) -> Int { @front - room_ahead(@line, id, @gap) }
+pub spec fn State.position_in_line(self, id: Int) -> Int { @front - room_ahead(@line, id, @gap) }
 
 spec fn room_ahead<T: Owned + Copy>(line: [Message<T>], id: Int, gap: Length) -> Int {
   claim result >= 0
@@ -238,12 +238,16 @@ spec fn State.backlog(self) -> Int {
 pub spec fn State.has_one_more(self, before: State<T>) -> Bool {
   @line.size == before.line.size + 1
     and identical(@line[..before.line.size], before.line)
-    and every message in @line { @place(message.id) == before.place(message.id) }
+    and every message in @line {
+      @position_in_line(message.id) == before.position_in_line(message.id)
+    }
 }
 
 // Nothing that's still in line is further back.
 pub spec fn State.delays_nobody(self, before: State<T>) -> Bool {
-  every message in @line { @place(message.id) >= before.place(message.id) }
+  every message in @line {
+    @position_in_line(message.id) >= before.position_in_line(message.id)
+  }
 }
 
 // The rest of the line keeps its order, and none of it is further back.
@@ -267,20 +271,20 @@ pub spec fn State.has_sent_next(self, before: State<T>, id: Int) -> Bool {
   }
 }
 
-// Only the words of the message that has that turn have changed. The first in line is where it was,
-// or else as far forward as keeps its ink from being past the edge.
-pub spec fn State.has_corrected(self, before: State<T>, turn: Int) -> Bool {
-  if not (0 <= turn < @line.size and @line.size == before.line.size) { return false }
-  new = @line[turn]
+// Only the words of the message that has that index have changed. The first in line is where it
+// was, or else as far forward as keeps its ink from being past the edge.
+pub spec fn State.has_corrected(self, before: State<T>, index: Int) -> Bool {
+  if not (0 <= index < @line.size and @line.size == before.line.size) { return false }
+  new = @line[index]
   message = Message {
-    ..before.line[turn],
+    ..before.line[index],
     length: new.length,
     lead: new.lead,
     content: new.content,
   }
 
   front = min(before.front, @line[0].lead)
-  identical(self, State { ..before, line: before.line.with_item_at(turn, message), front })
+  identical(self, State { ..before, line: before.line.with_item_at(index, message), front })
 }
 
 // Each trip has gone exactly `distance` further, and is only over if that took its tail out of the
@@ -333,7 +337,7 @@ pub spec fn State.has_fed_line(self, before: State<T>, distance: Int) -> Bool {
 // took its ink past the edge, and otherwise it's still waiting. One with no limit stays in line.
 pub spec fn State.has_moved_line(self, before: State<T>, distance: Int) -> Bool {
   every message in before.line {
-    @is_at(message, before.place(message.id) + distance)
+    @is_at(message, before.position_in_line(message.id) + distance)
       and if message.trips_left is none { @is_waiting(message.id) }
   }
 }
@@ -353,12 +357,13 @@ spec fn State.is_in_step(self, line: [Message<T>], front: Int, gap: Length, dist
 
   @round() > 0 and room(line, gap) == @round() and every message in line {
     position = front - room_ahead(line, message.id, gap)
-    message.trips_left is none and (@place(message.id) + distance - position) % @round() == 0
+    message.trips_left is none
+      and (@position_in_line(message.id) + distance - position) % @round() == 0
   }
 }
 
 // Behind the message that was first in line, each one is exactly the gap behind another, or else
-// that one's place is past the end of the lane. So no copy of a message that repeats is missing.
+// that one is past the end of the lane. So no copy of a message that repeats is missing.
 pub spec fn State.has_no_holes(self, before: State<T>, distance: Int) -> Bool {
   (every trip in @trips { before.is_close_behind(@trips, trip.travelled, distance) })
     and (@line.size == 0 or before.is_close_behind(@trips, @front, distance))

@@ -16,7 +16,7 @@ import ./belt
 import ./field
 import ./font
 import ./lane { Lane, Look }
-import ./motion
+import ./motion { no_deadline }
 import ./pixels
 import ./strip
 
@@ -123,7 +123,7 @@ pub type Screen {
   claim every pub method except [set_speed] {
     every i, earlier in old @lanes { @lanes.get(i)?.speed == earlier.speed }
   }
-  // No other call changes whose turn it is, or a field that's waiting to be mixed.
+  // No other call changes which field is next, or a field that's waiting to be mixed.
   claim every pub method except [draw_field, draw_frame, skip_fields] {
     @fields_elapsed == old @fields_elapsed
   }
@@ -205,7 +205,7 @@ pub fn Screen.add(
       and @lanes[to.index].belt.waiting.last() is some(added)
       and added.id == result.serial
       and added.trips_left == if trips is none and not repeats { 1 } else { trips }
-      and added.deadline == (deadline else belt.no_deadline)
+      and added.deadline == (deadline else no_deadline)
       and not added.is_sent_next
       and identical(added.content.strip, old text)
       and added.content.color == color
@@ -215,7 +215,7 @@ pub fn Screen.add(
   look = Look { strip: text, color }
   limit = if repeats { trips } else { trips else 1 }
   now = @fields_elapsed
-  @lane(to.index).add(serial, look, limit, deadline else belt.no_deadline, now)
+  @lane(to.index).add(serial, look, limit, deadline else no_deadline, now)
   @messages_added += 1
   MessageId { lane: to.index, serial }
 }
@@ -252,8 +252,8 @@ pub data InLine { message: MessageId, trips_left: TripCount? }
 pub fn Screen.order(self, of: LaneId) -> List<InLine> {
   claim @lanes.get(of.index) is some(its)
     and result.size == its.belt.waiting.size
-    and every turn, entry in result {
-      message = its.belt.waiting[turn]
+    and every index, entry in result {
+      message = its.belt.waiting[index]
       entry.message == MessageId { lane: of.index, serial: message.id }
         and entry.trips_left == message.trips_left
     }
@@ -325,11 +325,11 @@ pub fn Screen.correct(edit self, message: MessageId, take text: Frozen<Strip>, c
   claim if fails {
     identical(self, old self)
   } else {
-    @lanes.get(message.lane) is some(its) and any turn, each in its.belt.waiting.items() {
+    @lanes.get(message.lane) is some(its) and any index, each in its.belt.waiting.items() {
       each.id == message.serial
         and identical(each.content.strip, old text)
         and each.content.color == color
-        and its.belt.state().has_corrected((old @lanes)[message.lane].belt.state(), turn)
+        and its.belt.state().has_corrected((old @lanes)[message.lane].belt.state(), index)
     }
   }
 
@@ -354,7 +354,7 @@ pub fn Screen.skip_fields(edit self, count: u32) {
 
   first = @fields_elapsed
   @fields_elapsed = Size.of(first + count) else ran_out_of_fields()
-  for edit each in @lanes { each.advance(first, count) }
+  for edit each in @lanes { each.pass_fields(first, count) }
 }
 
 // At 60 fields a second, that takes 38 million years.

@@ -72,9 +72,9 @@ internal fn Lane.add(
 }
 
 internal fn Lane.correct(edit self, id: Int, take look: Look) fails NotInLine | DoesNotFit {
-  turn = @belt.turn_of(id)
+  index = @belt.index_of(id)
   (length, lead) = @measure(look.strip)
-  @belt.correct(turn, length, lead, look)
+  @belt.correct(index, length, lead, look)
 }
 
 // Returns a strip's length along the lane, and that of its blank front.
@@ -101,7 +101,7 @@ internal fn Lane.clear(edit self) { @belt.clear() }
 
 internal fn Lane.send_next(edit self, id: Int) fails NotInLine { @belt.send_next(id) }
 
-internal fn Lane.advance(edit self, first: Size, fields: u32) {
+internal fn Lane.pass_fields(edit self, first: Size, fields: u32) {
   proved require @belt.state().has_no_deadline_before(first)
 
   @belt.pass_fields(first, fields, @rate.ticks_per_field(@speed))

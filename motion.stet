@@ -42,6 +42,9 @@ internal fn FieldRate.ticks_per_field(self, speed: Speed) -> Ticks {
 // No trip is this many pixels long, since a strip has to fit in a List.
 internal const farthest = 1 << 49
 
+// The deadline of a message that has none. No screen gets as far as this field.
+internal const no_deadline: Int = Int.max_value()
+
 // An exact distance of `pixels` and `numerator / denominator` more, in its lowest terms.
 pub data Distance { pixels: Int, numerator: Int, denominator: Int }
 

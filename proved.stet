@@ -5,6 +5,7 @@ import ./belt { Belt, Message, State }
 import ./crawl { Area, Dimension, Distance, FieldRate, MessageId, Motion, Screen, Speed, Status }
 import ./crawl { Strip }
 import ./lane { Lane, Look }
+import ./motion { no_deadline }
 
 pub data Report { status: Status, position: Distance? }
 
@@ -147,7 +148,7 @@ spec fn is_on_course(state: State<Look>, message: Message<Look>, position: Int) 
 
   state.is_at(message, position)
     and message.trips_left == 1
-    and state.has_no_deadline_before(belt.no_deadline)
+    and state.has_no_deadline_before(no_deadline)
     and (every each in state.line { each.id != message.id or each.trips_left == 1 })
     and every trip in state.trips {
       trip.message.id != message.id or trip.message.trips_left == 1

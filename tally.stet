@@ -3,7 +3,7 @@
 
 part proofs/tally
 
-import ./motion { Ticks }
+import ./motion { Ticks, no_deadline }
 
 // No skip goes this far, so longer stretches of a line needn't be told apart.
 pub const most_room: Ticks = 1 << 102
@@ -14,10 +14,10 @@ pub type Room = Ticks where 0 <= it <= most_room
 // trips.
 pub data Summary { room: Room, deadline: Int, trips: Int }
 
-// This stands for no deadline, or no limit on trips.
-pub const unlimited: Int = Int.max_value()
+// No message that has a limit has this many trips.
+pub const no_trip_limit: Int = Int.max_value()
 
-pub const nothing: Summary = Summary { room: 0, deadline: unlimited, trips: unlimited }
+pub const nothing: Summary = Summary { room: 0, deadline: no_deadline, trips: no_trip_limit }
 
 fn joined(a: Summary, b: Summary) -> Summary {
   Summary {
@@ -46,13 +46,13 @@ pub fn Tally.new(messages: [Summary]) -> Tally {
   Tally { size, nodes }
 }
 
-// Leaves `nothing` in a message's place, so that the others keep theirs.
-pub fn Tally.remove(edit self, place: Size) {
-  require place < @size
+// Leaves `nothing` at a message's index, so that the others keep theirs.
+pub fn Tally.remove(edit self, index: Size) {
+  require index < @size
 
-  claim @items() == (old self).items().with_item_at(place, nothing)
+  claim @items() == (old self).items().with_item_at(index, nothing)
 
-  var at = @size + place
+  var at = @size + index
   @nodes[at] = nothing
   while at > 1 {
     invariant every other in 1..@size { other == at / 2 or is_joined(@nodes, other) }
@@ -72,14 +72,14 @@ pub fn Tally.whole(self) -> Summary {
   @nodes[1]
 }
 
-// Returns the place of a message that has the earliest deadline.
+// Returns the index of a message that has the earliest deadline.
 pub fn Tally.find_earliest(self) -> Size {
   claim result < @size and @items()[result].deadline == @whole().deadline
 
   @find(each => each.deadline)
 }
 
-// Returns the place of a message that has the fewest trips.
+// Returns the index of a message that has the fewest trips.
 pub fn Tally.find_fewest_trips(self) -> Size {
   claim result < @size and @items()[result].trips == @whole().trips
 
@@ -100,18 +100,18 @@ inline fn Tally.find(self, key: pure fn(Summary) -> Int) -> Size {
   at - @size
 }
 
-// Returns the room that the messages ahead of this place take.
-pub fn Tally.room_before(self, place: Size) -> Room {
-  require place <= @size
+// Returns the room that the messages ahead of this index take.
+pub fn Tally.room_before(self, index: Size) -> Room {
+  require index <= @size
 
-  claim result == min(room_of(@items()[..place]), most_room)
+  claim result == min(room_of(@items()[..index]), most_room)
 
   // A run of nodes adds up to the same as their parents do, once any odd one at each end is taken.
-  var room: Room = 0, start = @size, end = @size + place
+  var room: Room = 0, start = @size, end = @size + index
   while start < end {
     invariant 1 <= start <= end <= 2 * @size
     invariant min(room + room_of(@nodes[start..end]), most_room)
-      == min(room_of(@items()[..place]), most_room)
+      == min(room_of(@items()[..index]), most_room)
     decreases end
 
     proof parents_add_up(self, (start + 1) / 2, end / 2)

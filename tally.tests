@@ -1,7 +1,7 @@
 fn expect_totals(tally: Tally, messages: [Summary]) {
   var room: Ticks = 0
-  for place, each in messages {
-    expect tally.room_before(place) == room
+  for index, each in messages {
+    expect tally.room_before(index) == room
     room = min(room + each.room, most_room)
   }
 
@@ -12,12 +12,12 @@ fn expect_totals(tally: Tally, messages: [Summary]) {
 
 type Messages = List<Summary> where it.size > 0
 
-test "a tally agrees with a plain list as messages leave" (start: Messages, places: List<u8>) {
+test "a tally agrees with a plain list as messages leave" (start: Messages, indexes: List<u8>) {
   var messages: List<Summary> = copy start, tally = Tally.new(start)
   expect_totals(tally, messages)
-  for place in places {
-    tally.remove(place % messages.size)
-    messages[place % messages.size] = nothing
+  for index in indexes {
+    tally.remove(index % messages.size)
+    messages[index % messages.size] = nothing
     expect_totals(tally, messages)
   }
 }

@@ -37,28 +37,28 @@ proof fn leaving_is_sound<T: Owned + Copy>(state: State<T>, leaves: fn(Message<T
   leaving_delays_nobody(state.line, leaves, state.gap)
 }
 
-proof fn neighbors_are_a_gap_apart<T: Owned + Copy>(line: [Message<T>], turn: Size, gap: Length) {
-  require turn + 1 < line.size, has_distinct_ids(line)
+proof fn neighbors_are_a_gap_apart<T: Owned + Copy>(line: [Message<T>], index: Size, gap: Length) {
+  require index + 1 < line.size, has_distinct_ids(line)
 
-  claim room_ahead(line, line[turn + 1].id, gap)
-    == room_ahead(line, line[turn].id, gap) + line[turn].length + gap
+  claim room_ahead(line, line[index + 1].id, gap)
+    == room_ahead(line, line[index].id, gap) + line[index].length + gap
 
-  if turn > 0 { neighbors_are_a_gap_apart(line[1..], turn - 1, gap) }
+  if index > 0 { neighbors_are_a_gap_apart(line[1..], index - 1, gap) }
 }
 
-proof fn sent_next_are_a_prefix<T: Owned + Copy>(line: [Message<T>], count: Size, turn: Size) {
-  require count <= turn < line.size, has_distinct_ids(line)
+proof fn sent_next_are_a_prefix<T: Owned + Copy>(line: [Message<T>], count: Size, index: Size) {
+  require count <= index < line.size, has_distinct_ids(line)
   require every i, each in line { each.is_sent_next == (i < count) }
 
-  spec id = line[turn].id
+  spec id = line[index].id
   claim identical(line.filter(each => each.is_sent_next), line[..count])
   claim identical(
     line.filter(each => not each.is_sent_next and each.id != id),
-    line.without(turn)[count..],
+    line.without(index)[count..],
   )
 
-  if turn > 0 {
-    sent_next_are_a_prefix(line[1..], max(count - 1, 0), turn - 1)
+  if index > 0 {
+    sent_next_are_a_prefix(line[1..], max(count - 1, 0), index - 1)
   } else {
     prove identical(line[1..].filter(each => not each.is_sent_next and each.id != id), line[1..])
   }

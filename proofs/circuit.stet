@@ -3,109 +3,106 @@
 part of belt
 
 proof fn rooms_are_right<T: Owned + Copy>(circuit: Circuit<T>, end: Size) {
-  require end <= circuit.places.size
+  require end <= circuit.slots.size
   decreases end
 
-  claim tally.room_of(circuit.totals.items()[..end]) == room_in(circuit.places[..end], circuit.gap)
+  claim tally.room_of(circuit.totals.items()[..end]) == room_in(circuit.slots[..end], circuit.gap)
 
   if end > 0 { rooms_are_right(circuit, end - 1) }
 }
 
 proof fn totals_are_right<T: Owned + Copy>(circuit: Circuit<T>) {
-  spec (whole, places) = (circuit.totals.whole(), circuit.places)
-  claim whole.room == min(room_in(places, circuit.gap), tally.most_room)
-  claim whole.deadline >= circuit.skip.first and have_no_deadline_before(places, whole.deadline)
-  claim whole.deadline == tally.unlimited or whole.room > 0
-  claim whole.trips == tally.unlimited or whole.trips >= circuit.rounds
-  claim every place in places {
-    if place is some(message) and message.trips_left is some(left) {
-      whole.trips <= left and whole.trips != tally.unlimited
+  spec (whole, slots) = (circuit.totals.whole(), circuit.slots)
+  claim whole.room == min(room_in(slots, circuit.gap), tally.most_room)
+  claim whole.deadline >= circuit.skip.first and have_no_deadline_before(slots, whole.deadline)
+  claim whole.deadline == no_deadline or whole.room > 0
+  claim whole.trips == tally.no_trip_limit or whole.trips >= circuit.rounds
+  claim every slot in slots {
+    if slot is some(message) and message.trips_left is some(left) {
+      whole.trips <= left and whole.trips != tally.no_trip_limit
     }
   }
 
-  rooms_are_right(circuit, places.size)
+  rooms_are_right(circuit, slots.size)
   spec (earliest, fewest) = (circuit.totals.find_earliest(), circuit.totals.find_fewest_trips())
-  prove whole.deadline == summary(places[earliest], circuit.gap).deadline
-  prove whole.trips == summary(places[fewest], circuit.gap).trips
-  one_place_less(places, earliest, circuit.gap, 0)
+  prove whole.deadline == summary(slots[earliest], circuit.gap).deadline
+  prove whole.trips == summary(slots[fewest], circuit.gap).trips
+  one_slot_less(slots, earliest, circuit.gap, 0)
 }
 
-// Splits the places at one of them.
-proof fn one_place_less<T: Owned + Copy>(places: [Message<T>?], at: Size, gap: Length, turns: Int) {
-  require at < places.size
+// Splits the slots at one of them.
+proof fn one_slot_less<T: Owned + Copy>(slots: [Message<T>?], at: Size, gap: Length, turns: Int) {
+  require at < slots.size
 
-  spec (ahead, behind) = (places[..at], places[at + 1..])
-  spec rest = places.with_item_at(at, none)
+  spec (ahead, behind) = (slots[..at], slots[at + 1..])
+  spec rest = slots.with_item_at(at, none)
   claim identical(
-    in_line(places, turns),
+    in_line(slots, turns),
     in_line(ahead, turns)
-      + (if places[at] is some(message) { message.rejoined(turns) } else { [] })
+      + (if slots[at] is some(message) { message.rejoined(turns) } else { [] })
       + in_line(behind, turns),
   )
   claim identical(in_line(rest, turns), in_line(ahead, turns) + in_line(behind, turns))
   claim room_in(rest, gap) == room_in(ahead, gap) + room_in(behind, gap)
-  claim room_in(places, gap)
-    == room_in(rest, gap) + if places[at] is some(message) { message.length + gap } else { 0 }
+  claim room_in(slots, gap)
+    == room_in(rest, gap) + if slots[at] is some(message) { message.length + gap } else { 0 }
 
-  prove identical(places, ahead + [places[at]] + behind)
+  prove identical(slots, ahead + [slots[at]] + behind)
 }
 
-proof fn places_split<T: Owned + Copy>(places: [Message<T>?], at: Size, gap: Length, turns: Int) {
-  require at <= places.size
+proof fn slots_split<T: Owned + Copy>(slots: [Message<T>?], at: Size, gap: Length, turns: Int) {
+  require at <= slots.size
 
-  claim identical(
-    in_line(places, turns),
-    in_line(places[..at], turns) + in_line(places[at..], turns),
-  )
-  claim room_in(places, gap) == room_in(places[..at], gap) + room_in(places[at..], gap)
+  claim identical(in_line(slots, turns), in_line(slots[..at], turns) + in_line(slots[at..], turns))
+  claim room_in(slots, gap) == room_in(slots[..at], gap) + room_in(slots[at..], gap)
 }
 
-proof fn turns_add_up<T: Owned + Copy>(places: [Message<T>?], gap: Length, turns: Int, more: Int) {
-  require turns >= 0, more > 0, have_trips(places, turns + more)
+proof fn turns_add_up<T: Owned + Copy>(slots: [Message<T>?], gap: Length, turns: Int, more: Int) {
+  require turns >= 0, more > 0, have_trips(slots, turns + more)
 
-  spec line = in_line(places, turns)
-  claim room(line, gap) == room_in(places, gap)
-  claim identical(after_rounds(line, more), in_line(places, turns + more))
-  claim room_for_rounds(line, gap, more) == more * room_in(places, gap)
+  spec line = in_line(slots, turns)
+  claim room(line, gap) == room_in(slots, gap)
+  claim identical(after_rounds(line, more), in_line(slots, turns + more))
+  claim room_for_rounds(line, gap, more) == more * room_in(slots, gap)
 
-  if places.size > 0 {
-    turns_add_up(places[1..], gap, turns, more)
-    spec (first, rest) = (in_line(places[..1], turns), in_line(places[1..], turns))
-    places_split(places, 1, gap, turns)
-    places_split(places, 1, gap, turns + more)
-    prove identical(after_rounds(first, more), in_line(places[..1], turns + more))
-    prove room(first, gap) == room_in(places[..1], gap)
-    prove room_for_rounds(first, gap, more) == more * room_in(places[..1], gap)
+  if slots.size > 0 {
+    turns_add_up(slots[1..], gap, turns, more)
+    spec (first, rest) = (in_line(slots[..1], turns), in_line(slots[1..], turns))
+    slots_split(slots, 1, gap, turns)
+    slots_split(slots, 1, gap, turns + more)
+    prove identical(after_rounds(first, more), in_line(slots[..1], turns + more))
+    prove room(first, gap) == room_in(slots[..1], gap)
+    prove room_for_rounds(first, gap, more) == more * room_in(slots[..1], gap)
     prove room_for_rounds(line, gap, more)
       == room_for_rounds(first, gap, more) + room_for_rounds(rest, gap, more)
   }
 }
 
-proof fn turns_keep_deadlines<T: Owned + Copy>(places: [Message<T>?], turns: Int, field: Int) {
-  require have_no_deadline_before(places, field)
+proof fn turns_keep_deadlines<T: Owned + Copy>(slots: [Message<T>?], turns: Int, field: Int) {
+  require have_no_deadline_before(slots, field)
 
-  claim every message in in_line(places, turns) { message.deadline >= field }
+  claim every message in in_line(slots, turns) { message.deadline >= field }
 
-  if places.size > 0 { turns_keep_deadlines(places[1..], turns, field) }
+  if slots.size > 0 { turns_keep_deadlines(slots[1..], turns, field) }
 }
 
-proof fn places_are_spared<T: Owned + Copy>(
-  places: [Message<T>?],
+proof fn slots_are_spared<T: Owned + Copy>(
+  slots: [Message<T>?],
   turns: Int,
   skip: Skip,
   field: Int,
 ) {
-  require have_no_deadline_before(places, field)
+  require have_no_deadline_before(slots, field)
 
-  claim skip.spares(in_line(places, turns), skip.distance_after(field))
+  claim skip.spares(in_line(slots, turns), skip.distance_after(field))
 }
 
 proof fn line_has_no_deadline_before<T: Owned + Copy>(circuit: Circuit<T>, field: Int) {
-  require have_no_deadline_before(circuit.places, field)
+  require have_no_deadline_before(circuit.slots, field)
 
   claim circuit.state().has_no_deadline_before(field)
 
-  turns_keep_deadlines(circuit.places[circuit.next..], circuit.rounds, field)
+  turns_keep_deadlines(circuit.slots[circuit.next..], circuit.rounds, field)
 }
 
 proof fn none_has_an_earlier_deadline<T: Owned + Copy>(circuit: Circuit<T>) {
@@ -117,86 +114,86 @@ proof fn none_has_an_earlier_deadline<T: Owned + Copy>(circuit: Circuit<T>) {
 
 // First the line finishes the round that it's in, and then it makes whole ones.
 proof fn rounds_are_only_counted<T: Owned + Copy>(circuit: Circuit<T>, more: Int) {
-  spec (places, gap, skip) = (circuit.places, circuit.gap, circuit.skip)
+  spec (slots, gap, skip) = (circuit.slots, circuit.gap, circuit.skip)
   spec (rounds, next, earliest) = (circuit.rounds, circuit.next, circuit.totals.whole().deadline)
-  spec (since, round) = (skip.distance_after(earliest), room_in(places, gap))
+  spec (since, round) = (skip.distance_after(earliest), room_in(slots, gap))
 
-  require more > 0, have_trips(places, rounds + more), have_no_deadline_before(places, earliest)
+  require more > 0, have_trips(slots, rounds + more), have_no_deadline_before(slots, earliest)
   require since >= circuit.length, more * round <= circuit.start - since
 
-  spec later = circuit.state_with(places, rounds + more, 0, circuit.start - more * round)
+  spec later = circuit.state_with(slots, rounds + more, 0, circuit.start - more * round)
   claim identical(circuit.state().swept(skip), later.swept(skip))
 
   prove round <= more * round
-  places_split(places, next, gap, rounds + 1)
-  turns_add_up(places[next..], gap, rounds, 1)
-  places_are_spared(places[next..], rounds, skip, earliest)
+  slots_split(slots, next, gap, rounds + 1)
+  turns_add_up(slots[next..], gap, rounds, 1)
+  slots_are_spared(slots[next..], rounds, skip, earliest)
   turns_go_unseen(
     circuit.state(),
     skip,
     since,
-    in_line(places[next..], rounds),
-    in_line(places[..next], rounds + 1),
+    in_line(slots[next..], rounds),
+    in_line(slots[..next], rounds + 1),
   )
   spec finished = State {
     ..circuit.state(),
-    line: in_line(places, rounds + 1),
+    line: in_line(slots, rounds + 1),
     front: circuit.start - round,
   }
 
   if more > 1 {
-    turns_add_up(places, gap, rounds + 1, more - 1)
+    turns_add_up(slots, gap, rounds + 1, more - 1)
     rounds_go_unseen(finished, skip, since, more - 1)
   }
 }
 
 // The message has the earliest deadline, which falls in this round and long before the skip's end.
-spec fn Circuit.is_expiring(self, place: Size, message: Message<T>) -> Bool {
+spec fn Circuit.is_expiring(self, index: Size, message: Message<T>) -> Bool {
   since = @skip.distance_after(message.deadline)
-  place < @places.size
-    and identical(@places[place], some(message))
-    and have_no_deadline_before(@places, message.deadline)
-    and have_trips(@places, @rounds + 1)
+  index < @slots.size
+    and identical(@slots[index], some(message))
+    and have_no_deadline_before(@slots, message.deadline)
+    and have_trips(@slots, @rounds + 1)
     and since >= @length
-    and @start - since < room_in(@places, @gap)
+    and @start - since < room_in(@slots, @gap)
 }
 
 // Splits the line at a message that hasn't had its turn in this round.
 proof fn its_turn_is_to_come<T: Owned + Copy>(
   circuit: Circuit<T>,
-  place: Size,
+  index: Size,
   message: Message<T>,
 ) {
-  spec (places, gap, rounds, next) = (circuit.places, circuit.gap, circuit.rounds, circuit.next)
+  spec (slots, gap, rounds, next) = (circuit.slots, circuit.gap, circuit.rounds, circuit.next)
 
-  require circuit.is_expiring(place, message), place >= next
+  require circuit.is_expiring(index, message), index >= next
 
-  spec ahead = in_line(places[next..place], rounds)
-  spec behind = in_line(places[place + 1..], rounds) + in_line(places[..next], rounds + 1)
-  spec rest = circuit.state_with(places.with_item_at(place, none), rounds, next, circuit.start)
+  spec ahead = in_line(slots[next..index], rounds)
+  spec behind = in_line(slots[index + 1..], rounds) + in_line(slots[..next], rounds + 1)
+  spec rest = circuit.state_with(slots.with_item_at(index, none), rounds, next, circuit.start)
   claim identical(circuit.state().line, ahead + message.rejoined(rounds) + behind)
   claim identical(rest, State { ..circuit.state(), line: ahead + behind })
-  claim circuit.state().front - room(ahead, gap) == circuit.start - room_in(places[..place], gap)
+  claim circuit.state().front - room(ahead, gap) == circuit.start - room_in(slots[..index], gap)
   claim circuit.skip.spares(ahead, circuit.skip.distance_after(message.deadline))
 
-  one_place_less(places[next..], place - next, gap, rounds)
-  turns_add_up(places[next..place], gap, rounds, 1)
-  places_are_spared(places[next..place], rounds, circuit.skip, message.deadline)
+  one_slot_less(slots[next..], index - next, gap, rounds)
+  turns_add_up(slots[next..index], gap, rounds, 1)
+  slots_are_spared(slots[next..index], rounds, circuit.skip, message.deadline)
 }
 
 proof fn its_turn_comes_in_time<T: Owned + Copy>(
   circuit: Circuit<T>,
-  place: Size,
+  index: Size,
   message: Message<T>,
 ) {
-  spec (places, gap, skip) = (circuit.places, circuit.gap, circuit.skip)
+  spec (slots, gap, skip) = (circuit.slots, circuit.gap, circuit.skip)
   spec (rounds, next) = (circuit.rounds, circuit.next)
-  spec position = circuit.start - room_in(places[..place], gap)
+  spec position = circuit.start - room_in(slots[..index], gap)
 
-  require circuit.is_expiring(place, message), place >= next
+  require circuit.is_expiring(index, message), index >= next
   require position - skip.distance_after(message.deadline) > message.lead
 
-  spec later = circuit.state_with(places, rounds, place + 1, circuit.start)
+  spec later = circuit.state_with(slots, rounds, index + 1, circuit.start)
   claim later.front == position - message.length - gap
   claim if position >= circuit.length + message.length {
     identical(circuit.state().swept(skip), later.swept(skip))
@@ -204,58 +201,58 @@ proof fn its_turn_comes_in_time<T: Owned + Copy>(
     circuit.state().is_past_early_deadlines(skip)
   }
 
-  spec ahead = in_line(places[next..place], rounds)
-  spec behind = in_line(places[place + 1..], rounds) + in_line(places[..next], rounds + 1)
+  spec ahead = in_line(slots[next..index], rounds)
+  spec behind = in_line(slots[index + 1..], rounds) + in_line(slots[..next], rounds + 1)
   spec now = message.rejoined(rounds)[0]
   prove identical(message.rejoined(rounds), [now])
     and identical(now.rejoined(1), message.rejoined(rounds + 1))
-  its_turn_is_to_come(circuit, place, message)
+  its_turn_is_to_come(circuit, index, message)
   a_last_trip_starts(circuit.state(), skip, ahead, now, behind)
-  turns_add_up(places[next..place], gap, rounds, 1)
-  one_place_less(places[..place + 1], place, gap, rounds + 1)
-  places_split(places[..place], next, gap, rounds + 1)
+  turns_add_up(slots[next..index], gap, rounds, 1)
+  one_slot_less(slots[..index + 1], index, gap, rounds + 1)
+  slots_split(slots[..index], next, gap, rounds + 1)
   prove identical(
-    in_line(places[..place + 1], rounds + 1),
-    in_line(places[..place], rounds + 1) + now.rejoined(1),
+    in_line(slots[..index + 1], rounds + 1),
+    in_line(slots[..index], rounds + 1) + now.rejoined(1),
   )
   prove identical(
-    in_line(places[..place], rounds + 1),
-    in_line(places[..next], rounds + 1) + after_rounds(ahead, 1),
+    in_line(slots[..index], rounds + 1),
+    in_line(slots[..next], rounds + 1) + after_rounds(ahead, 1),
   )
   prove identical(later.line, behind + after_rounds(ahead, 1) + now.rejoined(1))
 }
 
 proof fn it_has_no_more_turns<T: Owned + Copy>(
   circuit: Circuit<T>,
-  place: Size,
+  index: Size,
   message: Message<T>,
   lost: Int,
 ) {
-  spec (places, gap, skip) = (circuit.places, circuit.gap, circuit.skip)
+  spec (slots, gap, skip) = (circuit.slots, circuit.gap, circuit.skip)
   spec (rounds, next) = (circuit.rounds, circuit.next)
 
-  require circuit.is_expiring(place, message)
+  require circuit.is_expiring(index, message)
 
   spec at_deadline =
-    circuit.start - room_in(places[..place], gap) - skip.distance_after(message.deadline)
+    circuit.start - room_in(slots[..index], gap) - skip.distance_after(message.deadline)
 
-  require if place < next {
+  require if index < next {
     lost == message.length + gap
   } else {
     at_deadline <= message.lead and lost == max(at_deadline, 0)
   }
 
   spec later =
-    circuit.state_with(places.with_item_at(place, none), rounds, next, circuit.start - lost)
+    circuit.state_with(slots.with_item_at(index, none), rounds, next, circuit.start - lost)
   claim identical(circuit.state().swept(skip), later.swept(skip))
   claim later.front >= min(circuit.state().front, 0)
 
-  if place >= next {
-    spec ahead = in_line(places[next..place], rounds)
-    spec behind = in_line(places[place + 1..], rounds) + in_line(places[..next], rounds + 1)
+  if index >= next {
+    spec ahead = in_line(slots[next..index], rounds)
+    spec behind = in_line(slots[index + 1..], rounds) + in_line(slots[..next], rounds + 1)
     spec now = message.rejoined(rounds)[0]
     prove identical(message.rejoined(rounds), [now])
-    its_turn_is_to_come(circuit, place, message)
+    its_turn_is_to_come(circuit, index, message)
     prove room(ahead, gap) >= 0
     a_blank_front_is_lost(circuit.state(), skip, ahead, now, behind)
     prove identical(later, State {
@@ -265,25 +262,25 @@ proof fn it_has_no_more_turns<T: Owned + Copy>(
     })
   } else {
     spec (this_round, next_round) =
-      (in_line(places[next..], rounds), in_line(places[..place], rounds + 1))
-    spec (ahead, behind) = (this_round + next_round, in_line(places[place + 1..next], rounds + 1))
-    one_place_less(places[..next], place, gap, rounds + 1)
-    prove identical(places[..next][..place], places[..place])
-    prove identical(places[..next][place + 1..], places[place + 1..next])
+      (in_line(slots[next..], rounds), in_line(slots[..index], rounds + 1))
+    spec (ahead, behind) = (this_round + next_round, in_line(slots[index + 1..next], rounds + 1))
+    one_slot_less(slots[..next], index, gap, rounds + 1)
+    prove identical(slots[..next][..index], slots[..index])
+    prove identical(slots[..next][index + 1..], slots[index + 1..next])
     prove identical(
-      places.with_item_at(place, none)[..next],
-      places[..next].with_item_at(place, none),
+      slots.with_item_at(index, none)[..next],
+      slots[..next].with_item_at(index, none),
     )
-    prove identical(places.with_item_at(place, none)[next..], places[next..])
+    prove identical(slots.with_item_at(index, none)[next..], slots[next..])
     prove identical(circuit.state().line, ahead + message.rejoined(rounds + 1) + behind)
     prove identical(later, State { ..circuit.state(), line: ahead + behind })
     if message.rejoined(rounds + 1).first() is some(again) {
-      turns_add_up(places[next..], gap, rounds, 1)
-      places_split(places, next, gap, rounds)
-      places_are_spared(places[next..], rounds, skip, message.deadline)
-      places_are_spared(places[..place], rounds + 1, skip, message.deadline)
+      turns_add_up(slots[next..], gap, rounds, 1)
+      slots_split(slots, next, gap, rounds)
+      slots_are_spared(slots[next..], rounds, skip, message.deadline)
+      slots_are_spared(slots[..index], rounds + 1, skip, message.deadline)
       prove room(next_round, gap) >= 0
-      prove room(ahead, gap) >= room_in(places[next..], gap)
+      prove room(ahead, gap) >= room_in(slots[next..], gap)
       leaving_can_come_early(circuit.state(), skip, ahead, again, behind)
     }
   }

@@ -31,10 +31,10 @@ proof fn advancing_feeds_the_line<T: Owned + Copy>(start: State<T>, distance: In
   spec now = start.moved(distance)
   moving_is_sound(start, distance)
   prove every message in start.line {
-    now.settled().is_at(message, start.place(message.id) + distance)
+    now.settled().is_at(message, start.position_in_line(message.id) + distance)
       and if message.trips_left is none { now.settled().is_waiting(message.id) }
   } by {
-    settling_keeps_position(now, message, start.place(message.id) + distance)
+    settling_keeps_position(now, message, start.position_in_line(message.id) + distance)
     if message.trips_left is none { settling_keeps_a_ticker(now, message.id) }
   }
 
@@ -180,7 +180,7 @@ proof fn rejoining_costs_a_round<T: Owned + Copy>(
   joining_delays_nobody(line[1..], again, gap)
   prove room(line, gap) == first.length + gap + room(line[1..], gap)
   prove room_ahead(line[1..] + [again], first.id, gap) == room(line[1..], gap)
-  one_more_round(start.place(first.id) + distance - front, start.round())
+  one_more_round(start.position_in_line(first.id) + distance - front, start.round())
 }
 
 // Each message enters right behind the one before, until the line runs out.

@@ -11,7 +11,7 @@ pub type Twins {
   glyphs: Map<Char, Glyph>,
   // A frame to mix the fields over, in which no two neighbors are alike.
   video: List<Pixel>,
-  // The calls name lanes and messages by their places in these.
+  // The calls name lanes and messages by their indexes in these.
   pub readonly lanes: List<LaneId> = [],
   pub readonly messages: List<MessageId> = [],
 }
