@@ -8,6 +8,7 @@
 
 part belt_state
 part circuit
+part skip_state
 part proofs/belt
 part proofs/moving
 part proofs/skipping
@@ -407,7 +408,7 @@ pub proof fn deadlines_delay_nobody<T: Owned + Copy>(belt: Belt<T>, step: Length
   leaving_is_sound(moved, message => message.deadline <= field)
 }
 
-// Claims are written in these terms, and those of belt_state.stet.
+// Claims are written in these terms, and those of belt_state.stet and skip_state.stet.
 
 // It has no messages, and the next one starts from the edge.
 pub spec fn Belt.is_idle(self) -> Bool {

@@ -2,18 +2,6 @@
 
 part of belt
 
-spec fn after_rounds<T: Owned + Copy>(line: [Message<T>], rounds: Int) -> [Message<T>] {
-  line.flat_map(message => message.rejoined(rounds))
-}
-
-spec fn room_for_rounds<T: Owned + Copy>(line: [Message<T>], gap: Length, rounds: Int) -> Int {
-  line.sum(message => message.turns_in(rounds) * (message.length + gap))
-}
-
-spec fn Message.turns_in(self, rounds: Int) -> Int {
-  if @trips_left is some(left) { min(left, rounds) } else { rounds }
-}
-
 proof fn rounds_only_get_shorter<T: Owned + Copy>(line: [Message<T>], gap: Length, rounds: Int) {
   require rounds > 0
 
@@ -71,14 +59,6 @@ proof fn turns_go_unseen<T: Owned + Copy>(
     prove now.is_in_time(skip)
     prove identical(now.swept(skip), now.after_turn().swept(skip))
     turns_go_unseen(now.after_turn(), skip, beyond, ahead[1..], behind + ahead[0].rejoined(1))
-  }
-}
-
-spec fn State.after_unseen(self, rounds: Int) -> State<T> {
-  State {
-    ..self,
-    line: after_rounds(@line, rounds),
-    front: @front - room_for_rounds(@line, @gap, rounds),
   }
 }
 

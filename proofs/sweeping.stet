@@ -1,44 +1,6 @@
-// What a skip does once it has made its whole move, and why that's the same as taking each field.
+// Lemmas that show that sweeping is the same as taking each field, and how few turns it takes.
 
 part of belt
-
-spec fn Skip.distance_after(self, deadline: Int) -> Int {
-  claim result >= 0
-
-  @step * max(@end - 1 - deadline, 0)
-}
-
-// A message that gets past `position` by the skip's end has started in time for its deadline.
-spec fn Skip.spares<T: Owned + Copy>(self, line: [Message<T>], position: Int) -> Bool {
-  every message in line { @distance_after(message.deadline) <= position }
-}
-
-// Each message that comes to the front starts a trip if it would have by its deadline, and leaves
-// if that has gone by.
-spec fn State.swept(self, skip: Skip) -> State<T> {
-  opaque
-
-  decreases (max(@front, 0), @line.size)
-
-  next = @line.first() else return State { ..self, front: min(@front, 0) }
-  if @is_in_time(skip) { return @after_turn().swept(skip) }
-  if next.deadline < skip.end { return @after_missing(skip).swept(skip) }
-  @keeping(skip.end)
-}
-
-spec fn State.is_in_time(self, skip: Skip) -> Bool {
-  @gap > 0 and @line.size > 0 and @front - skip.distance_after(@line[0].deadline) > @line[0].lead
-}
-
-spec fn State.after_missing(self, skip: Skip) -> State<T> {
-  next = @line.first() else return self
-  State { ..self, line: @line[1..], front: min(@front, skip.distance_after(next.deadline)) }
-}
-
-// The line has only the messages that may start a trip in that field.
-spec fn State.keeping(self, field: Int) -> State<T> {
-  State { ..self, line: @line.filter(message => message.deadline >= field) }
-}
 
 proof fn sweeping_takes_each_field<T: Owned + Copy>(start: State<T>, skip: Skip) {
   require start.is_sound(), start.is_settled(), start.has_no_deadline_before(skip.first)
@@ -143,27 +105,6 @@ proof fn trips_play_no_part<T: Owned + Copy>(now: State<T>, skip: Skip, earlier:
   }
 }
 
-// How many turns sweeping takes before the front of the line is short of the lane's far end. Each
-// turn after those adds a trip.
-spec fn State.unseen_turns(self, skip: Skip) -> Int {
-  opaque
-
-  decreases (max(@front, 0), @line.size)
-
-  claim result >= 0
-
-  next = @line.first() else return 0
-  if @front < @length { return 0 }
-  if @is_in_time(skip) { return 1 + @after_turn().unseen_turns(skip) }
-  if next.deadline < skip.end { @after_missing(skip).unseen_turns(skip) } else { 0 }
-}
-
-// Either no deadline can cut an unseen round short, or there's less than one round to go.
-spec fn State.is_past_early_deadlines(self, skip: Skip) -> Bool {
-  skip.spares(@line, @length - 1)
-    or (@front - @length < @round() and @unseen_turns(skip) <= @line.size)
-}
-
 proof fn under_a_round_goes_unseen<T: Owned + Copy>(now: State<T>, skip: Skip, turns: Int) {
   require 0 <= turns <= now.line.size, skip.spares(now.line[..turns], now.length - 1)
   require now.line.size == 0 or now.front - now.length < room(now.line[..turns], now.gap)
@@ -226,8 +167,8 @@ proof fn a_short_move_has_few_turns<T: Owned + Copy>(now: State<T>, skip: Skip, 
   }
 }
 
-// A message that's short of the edge at its deadline may as well leave now, if none of those ahead
-// of it has an earlier one.
+// A message whose front is short of the edge at its deadline may as well leave now, if none of
+// those ahead of it has an earlier one.
 proof fn leaving_can_come_early<T: Owned + Copy>(
   now: State<T>,
   skip: Skip,
@@ -259,7 +200,9 @@ proof fn leaving_can_come_early<T: Owned + Copy>(
   }
 }
 
-// If its blank front had passed the edge by then, the line loses that much.
+// A message whose ink is short of the edge at its deadline may as well leave now, if none of those
+// ahead of it has an earlier one. Those behind it can only move up to the edge, so the line goes
+// back by as much of its blank front as had passed the edge by then.
 proof fn a_blank_front_is_lost<T: Owned + Copy>(
   now: State<T>,
   skip: Skip,
@@ -295,7 +238,9 @@ proof fn a_blank_front_is_lost<T: Owned + Copy>(
   }
 }
 
-// If its ink had, it starts a trip, and so do those ahead of it.
+// A message whose ink is past the edge by its deadline starts a trip, and so do those ahead of it,
+// if none of them has an earlier one. Either that trip is over by the skip's end, and so are
+// theirs, or else less than a round goes unseen.
 proof fn a_last_trip_starts<T: Owned + Copy>(
   now: State<T>,
   skip: Skip,
