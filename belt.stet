@@ -11,7 +11,8 @@ part circuit
 part skip_state
 part proofs/belt
 part proofs/moving
-part proofs/skipping
+part proofs/fields
+part proofs/rounds
 part proofs/sweeping
 part proofs/circuit
 
