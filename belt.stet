@@ -5,8 +5,11 @@
 // - Its index is where it's kept in a list, such as the line.
 // - It has its turn when it comes to the front of the line and starts a trip.
 // - In a round, each message in line has one turn.
+//
+// This file has the edits. sweep.stet lets fields go by.
 
 part belt_state
+part sweep
 part circuit
 part skip_state
 part proofs/belt
@@ -59,6 +62,10 @@ NotInLine is Shown {
 // One crossing of the lane, with the message as it was at the start. A message that repeats can be
 // on several at once.
 pub data Trip<T: Owned + Copy> { message: Message<T>, travelled: Ticks }
+
+fn Trip.has_crossed(self, lane_length: Length) -> Bool {
+  @travelled >= lane_length + @message.length
+}
 
 pub type Belt<T: Owned + Copy> {
   pub readonly length: Length,
@@ -122,192 +129,6 @@ pub fn Belt.position(self, id: Int) -> Ticks? {
   }
 
   @trips.first_where(trip => trip.message.id == id)?.travelled
-}
-
-// Lets `count` fields go by, starting with the one numbered `first`, and moves by `step` in each.
-// The cost depends on what's on the belt, and not on the distance.
-//
-// It makes the whole move at once, and then works out who started a trip on the way.
-pub fn Belt.pass_fields(edit self, first: Size, count: u32, step: Ticks) {
-  require 0 <= step <= 1 << 68
-  proved require @state().has_no_deadline_before(first)
-
-  spec start = (old self).state()
-  claim identical(@state(), start.after_fields(first, first + count, step))
-  claim @state().has_moved(start, step * count) and @state().has_nothing_new(start, step * count)
-  claim @state().has_no_late_trips(start, first, first + count, step)
-  claim @state().has_no_deadline_before(first + count)
-  claim if start.has_no_deadline_before(first + count) {
-    @state().has_fed_line(start, step * count)
-  }
-
-  skip = Skip { first, end: first + count, step }
-  earliest = @deadline_before(skip.end)
-  spec safe = if earliest is none { skip.end } else { Int(first) }
-  spec goal = start.after_fields(first, skip.end, step)
-  proof fields_keep_the_rules(start, first, skip.end, step)
-  proof quiet_fields_feed_the_line(start, first, skip.end, step)
-  proof sweeping_takes_each_field(start, skip)
-
-  (length, distance) = (@length, step * count)
-  for edit trip in @trips { trip.travelled += distance }
-  prove identical(@trips, start.trips.map(trip => trip.moved(distance)))
-  @trips.retain(trip => not trip.has_crossed(length))
-  @next_position += distance
-  prove identical(@state(), start.moved(distance))
-
-  // Deadlines cut the rounds short. That needs a circuit, unless the move is too short to give
-  // every message a turn.
-  if earliest is some(deadline)
-      and skip.since(deadline) >= length
-      and (@next_position - length) / @gap >= @waiting.size {
-    var circuit = Circuit.new(replace(edit @waiting, Deque()), @next_position, length, @gap, skip)
-    proof trips_play_no_part(circuit.state(), skip, @trips)
-    circuit.pass_deadlines()
-    proof trips_play_no_part(circuit.state(), skip, @trips)
-    (@waiting, @next_position) = (circuit.line(), circuit.front())
-    prove identical(@state(), State { ..circuit.state(), trips: @trips })
-  } else {
-    proof no_circuit_is_needed(@state(), skip, earliest else skip.end)
-  }
-
-  // Nobody could see the whole rounds that fit between the lane's far end and the line's front.
-  // Each pass halves the round or takes a quarter off that stretch, so there are only a few.
-  while round_within(@waiting, @gap, @next_position - length) is some(round) {
-    invariant identical(@state().swept(skip), goal)
-    invariant @state().has_no_deadline_before(safe) and @state().is_past_early_deadlines(skip)
-    invariant -(1 << 101) <= @next_position <= 1 << 101 and @waiting.size <= old @waiting.size
-    decreases @next_position
-
-    rounds = (@next_position - length) / round
-    proof rounds_only_get_shorter(@waiting.items(), @gap, rounds)
-    proof rounds_keep_deadlines(@waiting.items(), rounds)
-    proof rounds_go_unseen(@state(), skip, length, rounds)
-    spec next = @state().after_unseen(rounds)
-    @next_position -= go_around(edit @waiting, @gap, rounds)
-    prove identical(@state(), next)
-  }
-
-  // Only what's left of this round can cross unseen. Each turn after that adds a trip.
-  proof the_last_round_is_short(@state(), skip)
-  spec var turns = 0
-  while @waiting.first() is some(next) {
-    invariant identical(@state().swept(skip), goal) and @state().has_no_deadline_before(safe)
-    invariant turns + @state().unseen_turns(skip) <= old @waiting.size + @trips.size
-    decreases (max(@next_position, 0), @waiting.size)
-
-    since = skip.since(next.deadline)
-    is_in_time = @next_position - since > next.lead
-    if not is_in_time and next.deadline >= skip.end { break }
-
-    spec now = @state()
-    proof one_step_less(now, skip)
-    message = @waiting.pop_front() else panic("a message is waiting")
-    if is_in_time {
-      trip = Trip { message, travelled: @next_position }
-      @next_position -= message.length + @gap
-      if message.after_trips(1) is some(again) { @waiting.push_back(again) }
-      if not trip.has_crossed(length) { @trips.push(trip) }
-      prove identical(@state(), now.after_turn())
-      spec turns += 1
-    } else {
-      // At its deadline, the next in line went on from the edge, or from further back.
-      @next_position = min(@next_position, since)
-      prove identical(@state(), now.after_missing(skip))
-    }
-  }
-
-  // However far the belt goes, it takes one turn at most for each message and each visible trip.
-  prove turns <= old @waiting.size + @trips.size
-
-  spec last = @state()
-  if earliest is not none { @waiting.retain(message => message.deadline >= skip.end) }
-  prove identical(@state(), last.keeping(skip.end))
-
-  // An idle belt doesn't save up distance, or its next message would appear in mid-screen.
-  if @waiting.is_empty() { @next_position = min(@next_position, 0) }
-}
-
-// The fields from `first` up to `end`, in each of which the belt moves by `step`.
-type Skip { first: Size, end: Int, step: Ticks }
-  where 0 <= end - first < 1 << 32 and 0 <= step <= 1 << 68
-
-// Returns how far the belt moves after the field of a deadline.
-fn Skip.since(self, deadline: Int) -> Length {
-  proved require deadline >= @first
-
-  claim result == @distance_after(deadline)
-
-  if deadline < @end { @step * (@end - 1 - deadline) } else { 0 }
-}
-
-// Returns the earliest deadline of a message in line, if that's before the field `end`.
-fn Belt.deadline_before(edit self, end: Int) -> Int? {
-  claim identical(@state(), (old self).state())
-  claim @state().has_no_deadline_before(result else end)
-  claim if result is some(field) {
-    field < end and any each in @waiting { each.deadline == field }
-  }
-
-  if @earliest_deadline >= end { return none }
-
-  var earliest = no_deadline
-  for message in @waiting { earliest = min(earliest, message.deadline) }
-  @earliest_deadline = earliest
-  if earliest < end { earliest } else { none }
-}
-
-// Returns the length of the line's next round, if it has one and that's no more than `limit`.
-fn round_within<T: Owned + Copy>(line: Deque<Message<T>>, gap: Length, limit: Ticks) -> Ticks? {
-  require gap > 0, limit <= 1 << 102
-
-  spec length = room(line.items(), gap)
-  claim if result is some(round) {
-    round == length and 0 < round <= limit
-  } else {
-    line.size == 0 or length > limit
-  }
-
-  var round: Ticks = 0
-  for done, message in line {
-    invariant done <= round <= max(limit, 0) and round + room(line.items()[done..], gap) == length
-
-    round += message.length + gap
-    if round > limit { return none }
-  }
-
-  if line.is_empty() { none } else { round }
-}
-
-// Takes the line through that many rounds, and returns their length. A message is only in as many
-// of them as it has trips left.
-fn go_around<T: Owned + Copy>(edit line: Deque<Message<T>>, gap: Length, rounds: Ticks) -> Ticks {
-  require rounds > 0
-  proved require room_for_rounds(line.items(), gap, rounds) <= 1 << 102
-
-  spec before = (old line).items()
-  claim identical(line.items(), after_rounds(before, rounds))
-  claim result == room_for_rounds(before, gap, rounds)
-
-  var distance: Ticks = 0
-  for _done in 0..line.size {
-    invariant identical(line.items(), before[_done..] + after_rounds(before[.._done], rounds))
-    invariant distance >= 0
-      and distance + room_for_rounds(before[_done..], gap, rounds)
-        == room_for_rounds(before, gap, rounds)
-
-    proof rounds_only_get_shorter(before[_done + 1..], gap, rounds)
-    message = line.pop_front() else panic("a message is waiting")
-    trips = if message.trips_left is some(left) { min(left, rounds) } else { rounds }
-    distance += trips * (message.length + gap)
-    if message.after_trips(rounds) is some(again) { line.push_back(again) }
-  }
-
-  distance
-}
-
-fn Trip.has_crossed(self, lane_length: Length) -> Bool {
-  @travelled >= lane_length + @message.length
 }
 
 // Takes a message out of the line, and those behind it move up. Trips that have started carry on.
@@ -409,7 +230,7 @@ pub proof fn deadlines_delay_nobody<T: Owned + Copy>(belt: Belt<T>, step: Length
   leaving_is_sound(moved, message => message.deadline <= field)
 }
 
-// Claims are written in these terms, and those of belt_state.stet and skip_state.stet.
+// Claims are written in these terms, and those of belt_state.stet.
 
 // It has no messages, and the next one starts from the edge.
 pub spec fn Belt.is_idle(self) -> Bool {

@@ -1,4 +1,5 @@
 // Takes a line past many deadlines in one skip, without going through it for each of them.
+// sweep.stet says where that fits in.
 
 part of belt
 
@@ -60,7 +61,7 @@ fn Circuit.pass_deadlines(edit self) {
     invariant @ends_like(old self)
     decreases @messages_left()
 
-    @go_around()
+    @count_rounds()
     if @has_spent_message() {
       @remove_spent_message()
       continue
@@ -81,7 +82,7 @@ fn Circuit.since_next_deadline(self) -> Length {
 }
 
 // Finishes as many rounds as it can before the next deadline, or until a message's trips run out.
-fn Circuit.go_around(edit self) {
+fn Circuit.count_rounds(edit self) {
   proved require @since_next_deadline() >= @length
 
   claim @ends_like(old self) and identical(@slots, old @slots) and identical(@totals, old @totals)
@@ -180,7 +181,7 @@ fn rejoin<T: Owned + Copy>(edit line: Deque<Message<T>>, slots: [Message<T>?], t
   }
 }
 
-// The claims are written in these terms.
+// The claims are written in these terms, and those of skip_state.stet.
 
 spec fn Circuit.state(self) -> State<T> { @state_with(@slots, @rounds, @next, @start) }
 

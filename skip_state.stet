@@ -40,6 +40,12 @@ spec fn State.after_missing(self, skip: Skip) -> State<T> {
   State { ..self, line: @line[1..], front: min(@front, skip.distance_after(next.deadline)) }
 }
 
+// Nobody is left to start a trip, or to leave from the front of the line.
+spec fn State.is_swept(self, skip: Skip) -> Bool {
+  next = @line.first() else return true
+  not @is_in_time(skip) and next.deadline >= skip.end
+}
+
 // The line has only the messages that may start a trip in that field.
 spec fn State.keeping(self, field: Int) -> State<T> {
   State { ..self, line: @line.filter(message => message.deadline >= field) }
