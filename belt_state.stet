@@ -287,9 +287,25 @@ pub spec fn State.has_corrected(self, before: State<T>, index: Int) -> Bool {
   identical(self, State { ..before, line: before.line.with_item_at(index, message), front })
 }
 
+// The fields from `first` up to `end` have gone by, just as they would one at a time. Unless a
+// deadline was among them, each waiting message has moved up by `step` in each.
+pub spec fn State.is_after_fields(self, before: State<T>, first: Int, end: Int, step: Int) -> Bool {
+  identical(self, before.after_fields(first, end, step))
+    and @has_kept_the_rules(before, first, end, step)
+    and if before.has_no_deadline_before(end) { @has_fed_line(before, step * (end - first)) }
+}
+
+// Each visible message has moved by `step` in each field, and none has jumped in or started late.
+spec fn State.has_kept_the_rules(self, before: State<T>, first: Int, end: Int, step: Int) -> Bool {
+  @length == before.length
+    and @has_moved_trips(before, step * (end - first))
+    and @has_nothing_new(before, step * (end - first))
+    and @has_no_late_trips(before, first, end, step)
+}
+
 // Each trip has gone exactly `distance` further, and is only over if that took its tail out of the
 // lane.
-pub spec fn State.has_moved(self, before: State<T>, distance: Int) -> Bool {
+pub spec fn State.has_moved_trips(self, before: State<T>, distance: Int) -> Bool {
   every earlier in before.trips { @has_entered(earlier.message, earlier.travelled + distance) }
 }
 

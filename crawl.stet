@@ -225,7 +225,6 @@ pub fn Screen.add(
 pub type Status = waiting | visible | gone
 
 pub fn Screen.status(self, message: MessageId) -> Status {
-  claim if @is_gone(message) { result == :gone }
   claim @lanes.get(message.lane) is some(its)
     and (result is :visible) == its.belt.is_visible(message.serial)
     and (result is :gone) != its.belt.holds(message.serial)
@@ -350,7 +349,7 @@ pub fn Screen.set_speed(edit self, of: LaneId, speed: Speed) {
 pub fn Screen.skip_fields(edit self, count: u32) {
   claim never panics except [ran_out_of_fields]
   claim terminates
-  claim @has_moved(old self, count)
+  claim @is_after_fields(old self, count)
 
   first = @fields_elapsed
   @fields_elapsed = Size.of(first + count) else ran_out_of_fields()
@@ -370,7 +369,7 @@ pub fn Screen.next_parity(self) -> Parity {
 pub fn Screen.draw_field(edit self) -> Parity {
   claim never panics except [ran_out_of_fields]
   claim terminates
-  claim @has_moved(old self, 1)
+  claim @is_after_fields(old self, 1)
   claim result == (old self).next_parity() and @next_parity() != result
   claim if result is :top { identical(@bottom, old @bottom) } else { identical(@top, old @top) }
   claim shows(if result is :top { @top } else { @bottom }, @lanes)
@@ -400,20 +399,22 @@ pub fn Screen.draw_frame(edit self, edit frame: [Pixel]) {
 
   claim never panics except [ran_out_of_fields]
   claim terminates
-  claim @holds_a_frame(old self) and @fields_elapsed == (old @fields_elapsed).round_up(2) + 2
+  claim @is_after_fields(old self, 2 + old @fields_elapsed % 2)
+  claim @holds_a_frame(old self)
   claim @top.is_mixed_over(old frame, frame) and @bottom.is_mixed_over(old frame, frame)
 
   if @next_parity() != @format.first_field { @skip_fields(1) }
-  prove @follows_on(old self)
+  proof no_field_changes_nothing(old self)
+  prove @is_after_fields(old self, old @fields_elapsed % 2)
 
   spec at_start = self
   first = @draw_field()
-  proof follows_a_field_later(old self, at_start, self)
+  proof one_field_later(old self, at_start, self)
   @field(first).mix_over(edit frame)
 
   spec (halfway, half_mixed) = (self, frame)
   second = @draw_field()
-  proof follows_a_field_later(old self, halfway, self)
+  proof one_field_later(old self, halfway, self)
   @field(second).mix_over(edit frame)
   proof field.mixing_keeps_both(@field(first), @field(second), old frame, half_mixed, frame)
 }
@@ -467,11 +468,14 @@ spec fn Screen.changes_only(self, index: Int, before: Screen) -> Bool {
     and every i, earlier in before.lanes { i == index or identical(@lanes[i], earlier) }
 }
 
-spec fn Screen.has_moved(self, before: Screen, fields: Int) -> Bool {
+// That many fields have gone by, drawn or skipped, and no lane or message has been added.
+internal spec fn Screen.is_after_fields(self, before: Screen, fields: Int) -> Bool {
   @fields_elapsed == before.fields_elapsed + fields
+    and @format == before.format
+    and @messages_added == before.messages_added
     and @lanes.size == before.lanes.size
     and every i, earlier in before.lanes {
-      @lanes[i].has_moved(earlier, before.fields_elapsed, fields)
+      @lanes[i].is_after_fields(earlier, before.fields_elapsed, @fields_elapsed)
     }
 }
 
@@ -480,10 +484,8 @@ spec fn Screen.has_moved(self, before: Screen, fields: Int) -> Bool {
 spec fn Screen.holds_a_frame(self, before: Screen) -> Bool {
   (first, second) = if @format.first_field is :top { (@top, @bottom) } else { (@bottom, @top) }
   fields = @fields_elapsed - before.fields_elapsed
-  shows(second, @lanes) and @is_after_fields(before, fields) and any earlier: Screen {
-    shows(first, earlier.lanes)
-      and earlier.is_after_fields(before, fields - 1)
-      and every i, its in before.lanes { earlier.lanes[i].has_same_layout(its) }
+  shows(second, @lanes) and any earlier: Screen {
+    shows(first, earlier.lanes) and earlier.is_after_fields(before, fields - 1)
   }
 }
 
@@ -517,18 +519,5 @@ internal spec fn Screen.has_same_messages(self, other: Screen) -> Bool {
     and every i, its in @lanes {
       identical(its.belt.state(), other.lanes[i].belt.state())
         and its.belt.is_cleared == other.lanes[i].belt.is_cleared
-    }
-}
-
-internal spec fn Screen.is_after_fields(self, start: Screen, fields: Int) -> Bool {
-  @fields_elapsed == start.fields_elapsed + fields
-    and @format == start.format
-    and @lanes.size == start.lanes.size
-    and every i, earlier in start.lanes {
-      step = earlier.rate.ticks_per_field(earlier.speed)
-      expected = earlier.belt.state().after_fields(start.fields_elapsed, @fields_elapsed, step)
-      @lanes[i].speed == earlier.speed
-        and @lanes[i].belt.is_cleared == earlier.belt.is_cleared
-        and identical(@lanes[i].belt.state(), expected)
     }
 }

@@ -187,17 +187,13 @@ internal spec fn Lane.is_position(self, id: Int, answer: Distance?) -> Bool {
   answer is some(distance) and distance.equals(ticks, @rate.ticks_per_pixel())
 }
 
-// The lane is as it would be after each of the fields from `first` on, one at a time. Each visible
-// message has moved by the lane's speed for that long, and none has jumped in or started late. So
-// has each waiting one, unless a deadline went by.
-internal spec fn Lane.has_moved(self, before: Lane, first: Int, fields: Int) -> Bool {
-  (now, start) = (@belt.state(), before.belt.state())
-  (step, end) = (before.rate.ticks_per_field(before.speed), first + fields)
-  identical(now, start.after_fields(first, end, step))
-    and now.has_moved(start, step * fields)
-    and now.has_nothing_new(start, step * fields)
-    and now.has_no_late_trips(start, first, end, step)
-    and if start.has_no_deadline_before(end) { now.has_fed_line(start, step * fields) }
+// The fields from `first` up to `end` have gone by at the lane's speed, and it hasn't been edited.
+internal spec fn Lane.is_after_fields(self, before: Lane, first: Int, end: Int) -> Bool {
+  step = before.rate.ticks_per_field(before.speed)
+  @belt.state().is_after_fields(before.belt.state(), first, end, step)
+    and @has_same_layout(before)
+    and @speed == before.speed
+    and @belt.is_cleared == before.belt.is_cleared
 }
 
 // What those trips make of the frame's pixel at (x, y). They only reach the lane's own area.

@@ -88,10 +88,13 @@ pub fn skips_as_it_draws(screen: Screen, fields: u32) -> (Screen, Screen) {
 
   var skipped = copy screen, drawn = copy screen
   skipped.skip_fields(fields)
+  proof crawl.no_field_changes_nothing(screen)
   for done in 0..fields {
     invariant drawn.is_after_fields(screen, done)
 
+    spec so_far = drawn
     _ = drawn.draw_field()
+    proof crawl.one_field_later(screen, so_far, drawn)
   }
 
   (skipped, drawn)
@@ -164,8 +167,7 @@ proof fn stays_on_course(
   fields: u32,
 ) {
   require is_on_course(before.belt.state(), message, position),
-    after.has_moved(before, first, fields)
-  require after.belt.length == before.belt.length
+    after.is_after_fields(before, first, first + fields)
 
   spec distance = covered(before.speed, fields, before.rate)
   claim is_on_course(after.belt.state(), message, position + distance)
@@ -186,9 +188,8 @@ proof fn moves_on(
   require is_at(before, id, added, position)
   require before.lane_of(id) is some(was)
     and after.lane_of(id) is some(its)
-    and its.has_same_layout(was)
     and its.rate == was.rate
-    and its.has_moved(was, before.fields_elapsed, fields)
+    and its.is_after_fields(was, before.fields_elapsed, before.fields_elapsed + fields)
 
   claim before.lane_of(id) is some(its)
     and is_at(after, id, added, position + covered(its.speed, fields, its.rate))

@@ -21,13 +21,8 @@ pub fn Belt.pass_fields(edit self, first: Size, count: u32, step: Ticks) {
   proved require @state().has_no_deadline_before(first)
 
   spec start = (old self).state()
-  claim identical(@state(), start.after_fields(first, first + count, step))
-  claim @state().has_moved(start, step * count) and @state().has_nothing_new(start, step * count)
-  claim @state().has_no_late_trips(start, first, first + count, step)
+  claim @state().is_after_fields(start, first, first + count, step)
   claim @state().has_no_deadline_before(first + count)
-  claim if start.has_no_deadline_before(first + count) {
-    @state().has_fed_line(start, step * count)
-  }
 
   skip = Skip { first, end: first + count, step }
   proof fields_keep_the_rules(start, first, skip.end, step)

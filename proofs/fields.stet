@@ -57,15 +57,24 @@ proof fn quiet_fields_add_up<T: Owned + Copy>(start: State<T>, first: Int, end: 
   }
 }
 
-// From `start` to `now` is the fields from `first` up to `field`.
-spec fn State.has_passed(self, start: State<T>, first: Int, field: Int, step: Int) -> Bool {
-  @length == start.length
-    and @has_moved(start, step * (field - first))
-    and @has_nothing_new(start, step * (field - first))
-    and @has_no_late_trips(start, first, field, step)
+// All that `is_after_fields` says follows from taking one field at a time.
+pub proof fn taking_each_field_is_enough<T: Owned + Copy>(
+  belt: Belt<T>,
+  first: Int,
+  end: Int,
+  step: Int,
+) {
+  spec start = belt.state()
+
+  require first <= end, step >= 0, start.has_no_deadline_before(first)
+
+  spec after = start.after_fields(first, end, step)
+  claim after.is_after_fields(start, first, end, step)
+
+  fields_keep_the_rules(start, first, end, step)
+  quiet_fields_feed_the_line(start, first, end, step)
 }
 
-// All that `pass_fields` claims follows from passing one field at a time.
 proof fn fields_keep_the_rules<T: Owned + Copy>(start: State<T>, first: Int, end: Int, step: Int) {
   require first <= end, step >= 0, start.is_sound(), start.is_settled()
   require start.has_no_deadline_before(first)
@@ -73,7 +82,7 @@ proof fn fields_keep_the_rules<T: Owned + Copy>(start: State<T>, first: Int, end
 
   spec after = start.after_fields(first, end, step)
   claim after.is_sound() and after.is_settled() and after.has_no_deadline_before(end)
-  claim after.has_passed(start, first, end, step)
+  claim after.has_kept_the_rules(start, first, end, step)
 
   if first < end {
     spec now = start.after_fields(first, end - 1, step)
@@ -114,9 +123,9 @@ proof fn expiring_keeps_trips<T: Owned + Copy>(
   field: Int,
   step: Int,
 ) {
-  require now.has_passed(start, first, field, step)
+  require now.has_kept_the_rules(start, first, field, step)
 
-  claim now.expired(field - 1).has_passed(start, first, field, step)
+  claim now.expired(field - 1).has_kept_the_rules(start, first, field, step)
 }
 
 // If the rules held up to `field`, they still do once the belt has moved in that one.
@@ -128,10 +137,10 @@ proof fn a_field_keeps_the_rules<T: Owned + Copy>(
   step: Int,
 ) {
   require first <= field, step >= 0, now.is_sound(), now.is_settled()
-  require now.has_passed(start, first, field, step), now.has_no_deadline_before(field)
+  require now.has_kept_the_rules(start, first, field, step), now.has_no_deadline_before(field)
 
   spec (so_far, later) = (step * (field - first), now.advanced(step))
-  claim later.has_passed(start, first, field + 1, step)
+  claim later.has_kept_the_rules(start, first, field + 1, step)
 
   advancing_is_sound(now, step)
   advancing_keeps_trips(now, step)
@@ -149,11 +158,11 @@ proof fn trips_move_on<T: Owned + Copy>(
   after: Int,
 ) {
   require after >= 0, later.length == now.length
-  require now.has_moved(start, before),
-    later.has_moved(now, after),
+  require now.has_moved_trips(start, before),
+    later.has_moved_trips(now, after),
     later.has_nothing_new(now, after)
 
-  claim later.has_moved(start, before + after)
+  claim later.has_moved_trips(start, before + after)
 }
 
 proof fn nothing_is_new_twice<T: Owned + Copy>(

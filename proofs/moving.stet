@@ -16,7 +16,7 @@ proof fn advancing_keeps_trips<T: Owned + Copy>(start: State<T>, distance: Int) 
   require start.is_sound(), start.is_settled(), distance >= 0
 
   spec end = start.advanced(distance)
-  claim end.has_moved(start, distance)
+  claim end.has_moved_trips(start, distance)
   claim end.has_nothing_new(start, distance)
 
   settling_keeps_trips(start, start.moved(distance), distance)
@@ -92,9 +92,9 @@ proof fn settling_keeps_an_entry<T: Owned + Copy>(
 }
 
 proof fn settling_keeps_trips<T: Owned + Copy>(start: State<T>, now: State<T>, distance: Int) {
-  require now.has_moved(start, distance)
+  require now.has_moved_trips(start, distance)
 
-  claim now.settled().has_moved(start, distance)
+  claim now.settled().has_moved_trips(start, distance)
 }
 
 proof fn settling_adds_nothing<T: Owned + Copy>(start: State<T>, now: State<T>, distance: Int) {
