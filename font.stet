@@ -105,40 +105,68 @@ pub fn Font.prepare(edit self, text: Str, align: Align = :center) -> Frozen<Stri
 }
 
 fn Typeface.draw(self, text: Str, align: Align) -> Strip fails TextError {
+  lines = @measure_lines(text)
+  layout = lay_out(lines, align)
+  var sketch = @blank_sketch(layout.width, lines.size)
+  for index, line in lines {
+    @write(edit sketch, line.text, layout.margin + layout.indents[index], index * @line_height)
+  }
+
+  sketch.soften(align)
+}
+
+fn Typeface.measure_lines(self, text: Str) -> List<Line> fails TextError {
+  from text
+
+  claim if succeeds {
+    every line in result {
+      @is_inside(line.text, line.overhang, line.overhang + line.reach)
+    }
+  }
+
   // Listing the lines takes memory too, even if they have no height, so their number comes first.
   rows = Size.of(i128(text.count("\n")) * max(@line_height, 1)) else fail :too_large
-  if strip_bytes(0, rows) > @limits.strip_bytes { fail :too_large }
+  @check_size(0, rows)
 
   var lines = text.lines().map(line => @measure(line))
   if lines.is_empty() { lines.push(@measure("")) }
+  lines
+}
+
+// Each line's pen starts at its indent from the margin, which leaves room for ink that overhangs.
+type Layout { indents: List<Size>, margin: Size, width: Size }
+
+// Lines are aligned by their advances alone. Ink that overhangs only widens the strip.
+fn lay_out(lines: [Line], align: Align) -> Layout fails TextError {
+  claim if succeeds {
+    result.indents.size == lines.size and every index, line in lines {
+      line.overhang <= result.margin + result.indents[index] <= result.width - line.reach
+    }
+  }
 
   var longest: Size = 0
   for line in lines { longest = max(longest, line.advance) }
 
-  // Lines are aligned by their advances alone. Ink that overhangs only widens the strip.
-  var margin: Size = 0, right = 0
-  for done, line in lines {
-    invariant every each in lines[..done] {
-      indent = align.offset(longest - each.advance)
-      each.overhang <= margin + indent and indent + each.reach <= right
-    }
-
+  var indents = List.filled(lines.size, Size(0)), margin: Size = 0, right = 0
+  for index, line in lines {
     indent = align.offset(longest - line.advance)
+    indents[index] = indent
     margin = max(margin, line.overhang - indent)
     right = max(right, indent + line.reach)
   }
 
   width = Size.of(margin + right) else fail :too_large
-  height = Size.of(i128(lines.size) * @line_height) else fail :too_large
+  Layout { indents, margin, width }
+}
+
+fn Typeface.blank_sketch(self, width: Size, lines: Size) -> Sketch fails TextError {
+  height = Size.of(i128(lines) * @line_height) else fail :too_large
+  @check_size(width, height)
+  Sketch.new(width, height)
+}
+
+fn Typeface.check_size(self, width: Size, height: Size) fails TextError {
   if strip_bytes(width, height) > @limits.strip_bytes { fail :too_large }
-
-  var sketch = Sketch.new(width, height)
-  for index, line in lines {
-    start = margin + align.offset(longest - line.advance)
-    @write(edit sketch, line.text, start, index * @line_height)
-  }
-
-  sketch.soften(align)
 }
 
 // These are measured from where the pen starts. The line's pictures go `overhang` to the left of

@@ -5,7 +5,7 @@ import ./field { Dimension, Field, Motion, Placement }
 import ./motion { Distance, FieldRate, Length, Speed, Ticks, farthest }
 import ./pixels { Color, Pixel, is_premultiplied }
 import ./span { Span }
-import ./strip { Strip }
+import ./strip { Align, Strip }
 
 // A rectangle, in the columns and rows of a whole frame.
 pub data Area { left: u16, top: u16, width: Dimension, height: Dimension }
@@ -225,12 +225,21 @@ spec fn Lane.strip_pixel(
     row = y - @area.top - (@area.height - strip.height) / 2
     (strip.ink(column, row), strip.ink(column + 1, row))
   } else {
-    column = x - @area.left - (@area.width - strip.width) * Int(strip.align) / 2
+    column = x - @area.left - room_on_the_left(strip.align, @area.width - strip.width)
     row = y - (@area.top + @area.height) + steps / 256
     (strip.ink(column, row), strip.ink(column, row + 1))
   }
 
   pixels.painted(near, far, steps % 256, color, under)
+}
+
+// This doesn't call `Align.offset`, since it's what that is checked against.
+spec fn room_on_the_left(align: Align, spare: Int) -> Int {
+  match align {
+    :left => 0
+    :center => spare / 2
+    :right => spare
+  }
 }
 
 internal spec fn Area.has(self, x: Int, y: Int) -> Bool {

@@ -15,7 +15,7 @@ pub fn typeset(glyphs: Map<Char, Glyph>, line_height: Int, text: Str, align: Ali
 
   // Lines are aligned by their advances alone. The strip then takes in those and every picture.
   longest = lines.map(line => pen(line)).max() else 0
-  indents = lines.map(line => (longest - pen(line)) * Int(align) / 2)
+  indents = lines.map(line => (longest - pen(line)) * halves(align) / 2)
   var edges = List<Int>()
   for number, line in lines { edges.append(edges_of(line).map(x => indents[number] + x)) }
   edges.sort()
@@ -33,6 +33,13 @@ pub fn typeset(glyphs: Map<Char, Glyph>, line_height: Int, text: Str, align: Ali
   }
 
   Picture { width, height, ink }
+}
+
+// How many halves of the spare room are on the left.
+table halves(align: Align) -> Int {
+  :left   => 0
+  :center => 1
+  :right  => 2
 }
 
 fn pen(glyphs: [Glyph]) -> Int { glyphs.sum(glyph => Int(glyph.advance)) }
@@ -144,7 +151,7 @@ fn Lane.coverage(self, message: Message, position: Int, x: Int, y: Int) -> Int {
     (picture.soft(column, row), picture.soft(column + 1, row))
   } else {
     spare = @area.width - picture.width
-    (column, row) = (x - spare * Int(message.align) / 2, y - @area.height + whole)
+    (column, row) = (x - spare * halves(message.align) / 2, y - @area.height + whole)
     (picture.soft(column, row), picture.soft(column, row + 1))
   }
 
