@@ -13,18 +13,22 @@ example() {
 }
 
 example 1 <<END
+131 frames drawn in 282 fields
+END
+
+example 2 <<END
 news: 3
 headline: no limit
 visible
 1 left in line
 END
 
-example 2 <<END
+example 3 <<END
 -: no limit
 --: 3
 ---: 1
 END
 
 # demo/rebook.tests only speaks for README.md while the two programs are the same.
-tail -n +3 demo/rebook.stet | diff - tmp/readme/example_2.stet
+tail -n +3 demo/rebook.stet | diff - tmp/readme/example_3.stet
 rm -r tmp/readme
