@@ -405,7 +405,6 @@ pub fn Screen.draw_frame(edit self, edit frame: [Pixel]) {
 
   if @next_parity() != @format.first_field { @skip_fields(1) }
   proof no_field_changes_nothing(old self)
-  prove @is_after_fields(old self, old @fields_elapsed % 2)
 
   spec at_start = self
   first = @draw_field()

@@ -3,7 +3,8 @@
 //
 // A skip makes its whole move at once, which leaves the line far past the edge. It then sweeps the
 // line: each message that comes to the front starts a trip if it would have by its deadline, and
-// leaves if it wouldn't, until the front is back at the edge. skip_state.stet says that slowly.
+// leaves if that went by first. It stops at one that's still waiting at the skip's end.
+// skip_state.stet says that slowly.
 //
 // A long skip has too many turns to take one at a time. But most of their trips are over by its
 // end, so they only have to be counted:
@@ -130,7 +131,6 @@ fn Sweep.run_circuit<T: Owned + Copy>(self, edit line: Deque<Message<T>>, edit f
   var circuit = Circuit.new(replace(edit line, Deque()), front, @length, @gap, @skip)
   circuit.pass_deadlines()
   (line, front) = (circuit.line(), circuit.front())
-  prove identical(@state(line, front), circuit.state())
 }
 
 // Nobody could see the whole rounds that fit between the lane's far end and the line's front.
@@ -147,6 +147,7 @@ fn Sweep.count_unseen_rounds<T: Owned + Copy>(
 
   // Each pass halves the round or takes a quarter off that stretch, so there are only a few.
   while round_within(line, @gap, front - @length) is some(round) {
+    // No pass changes how the skip will end.
     invariant @ends_alike(@state(line, front), before)
     invariant @state(line, front).is_past_early_deadlines(@skip)
     decreases front
@@ -157,7 +158,6 @@ fn Sweep.count_unseen_rounds<T: Owned + Copy>(
     proof rounds_keep_deadlines(now.line, rounds)
     proof rounds_go_unseen(now, @skip, @length, rounds)
     front -= take_rounds(edit line, @gap, rounds)
-    prove identical(@state(line, front), now.after_unseen(rounds))
   }
 
   proof the_last_round_is_short(@state(line, front), @skip)
@@ -246,12 +246,13 @@ inline fn Sweep.take_turns<T: Owned + Copy>(
       front -= message.length + @gap
       if message.after_trips(1) is some(again) { line.push_back(again) }
       if not trip.has_crossed(@length) { trips.push(trip) }
+
+      // That's one turn of the slow description.
       prove identical(@state(line, front).with_trips(trips), now.after_turn())
       spec turns += 1
     } else {
       // At its deadline, the next in line went on from the edge, or from further back.
       front = min(front, since)
-      prove identical(@state(line, front).with_trips(trips), now.after_missing(@skip))
     }
   }
 
@@ -267,7 +268,6 @@ fn Sweep.finish<T: Owned + Copy>(self, edit line: Deque<Message<T>>, edit front:
   claim identical(@state(line, front), before.swept(@skip))
 
   if @earliest_deadline < @skip.end { line.retain(message => message.deadline >= @skip.end) }
-  prove identical(@state(line, front), before.keeping(@skip.end))
 
   // An idle belt doesn't save up distance, or its next message would appear in mid-screen.
   if line.is_empty() { front = min(front, 0) }

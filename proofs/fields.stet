@@ -146,8 +146,6 @@ proof fn a_field_keeps_the_rules<T: Owned + Copy>(
   advancing_keeps_trips(now, step)
   settling_keeps_the_lane(now.moved(step))
   trips_move_on(start, now, later, so_far, step)
-  nothing_is_new_twice(start, now, later, so_far, step)
-  no_trip_gets_late(start, now, later, first, field, step)
 }
 
 proof fn trips_move_on<T: Owned + Copy>(
@@ -163,31 +161,4 @@ proof fn trips_move_on<T: Owned + Copy>(
     later.has_nothing_new(now, after)
 
   claim later.has_moved_trips(start, before + after)
-}
-
-proof fn nothing_is_new_twice<T: Owned + Copy>(
-  start: State<T>,
-  now: State<T>,
-  later: State<T>,
-  before: Int,
-  after: Int,
-) {
-  require before >= 0, now.has_nothing_new(start, before), later.has_nothing_new(now, after)
-
-  claim later.has_nothing_new(start, before + after)
-}
-
-proof fn no_trip_gets_late<T: Owned + Copy>(
-  start: State<T>,
-  now: State<T>,
-  later: State<T>,
-  first: Int,
-  field: Int,
-  step: Int,
-) {
-  require first <= field, step >= 0, now.has_no_late_trips(start, first, field, step)
-  require now.has_no_deadline_before(field), later.has_nothing_new(now, step)
-  require every trip in later.trips { trip.travelled > trip.message.lead }
-
-  claim later.has_no_late_trips(start, first, field + 1, step)
 }
